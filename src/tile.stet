@@ -1,0 +1,122 @@
+// A patch of 64 by 8 cells. Each of its lines is a Word, and the eight are stored plane by plane so
+// that vector instructions can work on them together.
+import ./cell { Cell, Phase, countdown_bits, delay_bits }
+import ./word { Word }
+
+pub const columns = 64
+pub const lines = 8
+
+pub type Column = Int where 0 <= it < columns
+pub type Line = Int where 0 <= it < lines
+
+// One bit for each cell. Column x of a line is its bit x.
+pub type Plane = [u64; lines]
+
+pub const blank: Plane = [0; lines]
+
+pub type Tile {
+  countdown: [Plane; countdown_bits] = [blank; countdown_bits],
+  firing: Plane = blank,
+  // The cells that fired in the current millisecond.
+  fired: Plane = blank,
+  drawn: Plane = blank,
+  blocked: Plane = blank,
+  delays: [Plane; delay_bits] = [blank; delay_bits],
+  rests: [Plane; countdown_bits] = [blank; countdown_bits],
+}
+
+pub fn Tile.new() -> Tile { Tile {} }
+
+// Leaves the countdown alone, so that drawing over a cell can't cut its rest short. For the same
+// reason, an erased cell keeps the length of the rest that it may be about to start.
+pub fn Tile.draw(edit self, x: Column, y: Line, drawn: Cell?) {
+  set(edit @drawn, x, y, drawn is not none)
+  cell = drawn else return
+  for b in 0..delay_bits { set(edit @delays[b], x, y, (cell.delay_ms >> b) & 1 == 1) }
+  for b in 0..countdown_bits { set(edit @rests[b], x, y, (cell.rest_ms >> b) & 1 == 1) }
+}
+
+pub fn Tile.set_blocked(edit self, x: Column, y: Line, is_blocked: Bool) {
+  set(edit @blocked, x, y, is_blocked)
+}
+
+pub fn Tile.phase(self, x: Column, y: Line) -> Phase? {
+  if not has(@drawn, x, y) { return none }
+  var left = 0
+  for b in 0..countdown_bits { left += Int(has(@countdown[b], x, y)) << b }
+  if left == 0 { :ready } else if has(@firing, x, y) { :firing(left) } else { :resting(left) }
+}
+
+pub fn Tile.has_just_fired(self, x: Column, y: Line) -> Bool { has(@fired, x, y) }
+
+// Starts a new millisecond. Returns the cells whose countdown ended, and whether any was running.
+pub inline fn Tile.count_down(edit self) -> (Plane, Bool) {
+  var ended = blank, busy: u64 = 0
+  for y in 0..lines {
+    var word = @word(y)
+    busy |= word.busy()
+    ended[y] = word.count_down()
+    @set_word(y, word)
+  }
+
+  @fired = blank
+  (ended, busy != 0)
+}
+
+// Starts the rest of the cells that have finished firing, and returns those that pass the pulse on.
+pub inline fn Tile.start_rest(edit self, ended: Plane) -> Plane {
+  var passing = blank
+  for y in 0..lines {
+    var word = @word(y)
+    passing[y] = word.start_rest(ended[y], across(@rests, y)) & @conducting(y)
+    @set_word(y, word)
+  }
+
+  passing
+}
+
+// Fires those of the stimulated cells that can fire, and returns them.
+pub inline fn Tile.fire(edit self, stimulated: Plane) -> Plane {
+  var fired = blank
+  for y in 0..lines {
+    var word = @word(y)
+    fired[y] = word.fire(stimulated[y] & @conducting(y), across(@delays, y))
+    @fired[y] |= fired[y]
+    @set_word(y, word)
+  }
+
+  fired
+}
+
+inline fn Tile.conducting(self, y: Line) -> u64 { @drawn[y] & ~@blocked[y] }
+
+inline fn Tile.word(self, y: Line) -> Word {
+  Word { countdown: across(@countdown, y), firing: @firing[y] }
+}
+
+inline fn Tile.set_word(edit self, y: Line, word: Word) {
+  for b in 0..countdown_bits { @countdown[b][y] = word.countdown[b] }
+  @firing[y] = word.firing
+}
+
+// Returns the same line of each plane.
+inline fn across<n>(planes: [Plane; n], y: Line) -> [u64; n] {
+  var words = [u64(0); n]
+  for b in 0..n { words[b] = planes[b][y] }
+  words
+}
+
+// Returns the columns in which the plane has a cell.
+pub inline fn columns_of(plane: Plane) -> u64 {
+  var found: u64 = 0
+  for y in 0..lines { found |= plane[y] }
+  found
+}
+
+pub inline fn is_blank(plane: Plane) -> Bool { columns_of(plane) == 0 }
+
+fn has(plane: Plane, x: Column, y: Line) -> Bool { (plane[y] >> x) & 1 == 1 }
+
+pub fn set(edit plane: Plane, x: Column, y: Line, is_on: Bool) {
+  plane[y] = (plane[y] & ~(u64(1) << x)) | (u64(Int(is_on)) << x)
+}

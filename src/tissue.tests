@@ -1,0 +1,105 @@
+import random
+import ./plain { PlainTissue }
+
+fn sheet(width: Size, height: Size, cell: Cell) -> Tissue {
+  var tissue = Tissue.new(width, height)
+  for y in 0..height {
+    for x in 0..width { tissue.draw(Spot { x, y }, cell) }
+  }
+
+  tissue
+}
+
+test "a wave reaches each cell once, after as many steps as it is away" {
+  (width, height) = (128, 16)
+  start = each(Spot { x: 0, y: 0 }, Spot { x: 127, y: 15 }, Spot { x: 64, y: 7 })
+  var tissue = sheet(width, height, Cell { delay_ms: 1, rest_ms: 3 })
+  expect tissue.stimulate(start)
+  for now in 0..width + height {
+    for y in 0..height {
+      for x in 0..width {
+        distance = (x - start.x).abs() + (y - start.y).abs()
+        expect tissue.has_just_fired(Spot { x, y }) == (distance == now)
+      }
+    }
+
+    tissue.step()
+  }
+}
+
+test "a blocked cell stops the wave, even if it had already fired" {
+  var tissue = sheet(3, 1, Cell { delay_ms: 2, rest_ms: 9 })
+  _ = tissue.stimulate(Spot { x: 0, y: 0 })
+  blocked_at = each(0..4)
+  for now in 0..10 {
+    if now == blocked_at { tissue.set_blocked(Spot { x: 1, y: 0 }, true) }
+    tissue.step()
+    expect tissue.phase(Spot { x: 2, y: 0 }) == :ready
+  }
+}
+
+test "nothing that's done to a cell cuts its rest short" {
+  spot = Spot { x: 0, y: 0 }
+  var tissue = sheet(1, 1, Cell { delay_ms: 31, rest_ms: 511 })
+  expect tissue.stimulate(spot)
+  for _ in 0..31 { tissue.step() }
+  for _ in 0..511 {
+    tissue.set_blocked(spot, true)
+    tissue.draw(spot, none)
+    tissue.draw(spot, Cell { delay_ms: 1, rest_ms: 1 })
+    tissue.set_blocked(spot, false)
+    expect not tissue.stimulate(spot)
+    tissue.step()
+  }
+
+  expect tissue.stimulate(spot)
+}
+
+fn any_cell(edit rng: random.Rng) -> Cell {
+  if rng.below(20) == 0 {
+    return Cell { delay_ms: 1 + rng.below(31), rest_ms: 1 + rng.below(511) }
+  }
+
+  Cell { delay_ms: 1 + rng.below(3), rest_ms: 1 + rng.below(12) }
+}
+
+test "the tissue agrees with a plain model while it's redrawn and blocked" (seed: u32) {
+  var rng = random.new(seed)
+  var tissue = Tissue.new(128, 16), model = PlainTissue {}
+
+  // The cells are on both sides of the seams between tiles, and along the edges.
+  var spots = List<Spot>()
+  for y in [0, 1, 6, 7, 8, 9, 15] {
+    for x in [0, 1, 62, 63, 64, 65, 127] { spots.push(Spot { x, y }) }
+  }
+
+  for spot in spots {
+    cell = any_cell(edit rng)
+    tissue.draw(spot, cell)
+    model.draw(spot, cell)
+  }
+
+  for _ in 0..200 {
+    chosen = spots[rng.below(spots.size)]
+    match rng.below(4) {
+      0 => {
+        cell: Cell? = if rng.below(4) == 0 { none } else { any_cell(edit rng) }
+        tissue.draw(chosen, cell)
+        model.draw(chosen, cell)
+      }
+      1 => {
+        is_blocked = rng.below(4) == 0
+        tissue.set_blocked(chosen, is_blocked)
+        model.set_blocked(chosen, is_blocked)
+      }
+      else => expect tissue.stimulate(chosen) == model.stimulate(chosen)
+    }
+
+    tissue.step()
+    model.step()
+    for spot in spots {
+      expect tissue.phase(spot) == model.phase(spot)
+      expect tissue.has_just_fired(spot) == model.has_just_fired(spot)
+    }
+  }
+}
