@@ -1,0 +1,120 @@
+// A pacer with two leads, one in the atrium and one in the ventricle. It knows nothing of cells.
+
+pub const minute_ms = 60_000
+
+// Beats a minute. The fastest is one for each tick of the clock.
+pub type Rate = Int where 1 <= it <= minute_ms
+
+pub data Settings {
+  // The pacer doesn't let the ventricle beat more slowly than this.
+  base_rate: Rate = 60,
+  // A lead's pulse never follows the last beat there more quickly than this.
+  max_rate: Rate = 120,
+  // How long the ventricle is given to follow a beat of the atrium.
+  av_delay_ms: Int = 160,
+  // For this long after the ventricle beats, a beat in the atrium may be that wave running
+  // backward. Following it would set up an endless loop.
+  echo_ms: Int = 280,
+}
+
+pub type BadSettings = max_rate_too_low | av_delay_too_short | negative_echo | waits_too_long
+
+BadSettings is Shown {
+  fn text(self) -> Text {
+    match self {
+      :max_rate_too_low => "max_rate must be above base_rate"
+      :av_delay_too_short => "av_delay_ms must be at least 1"
+      :negative_echo => "echo_ms can't be negative"
+      :waits_too_long => "av_delay_ms and echo_ms must add up to less than one beat at base_rate"
+    }
+  }
+}
+
+// Whether each lead's cell fired, in one millisecond.
+pub data Heard { atrium: Bool, ventricle: Bool }
+
+// Only the atrium has echoes.
+pub type Event = sensed | echo | paced
+
+pub data Response { atrium: Event?, ventricle: Event? }
+
+pub type Pacer {
+  pub readonly settings: Settings,
+  // One beat at the base rate, and one at the maximum rate.
+  pub readonly slowest_ms: Int,
+  pub readonly fastest_ms: Int,
+  // The rest are countdowns in milliseconds, which stop at 0. A lead sends its pulse as its wait
+  // runs out, and no wait is ever set to end before that lead's hold does.
+  pub readonly atrium_wait: Int,
+  pub readonly ventricle_wait: Int,
+  pub readonly atrium_hold: Int,
+  pub readonly ventricle_hold: Int,
+  pub readonly echo_left: Int,
+}
+
+// A new pacer acts as if both leads had just heard a beat, so that swapping one pacer for another
+// can't get round the maximum rate.
+pub fn Pacer.new(settings: Settings) -> Pacer fails BadSettings {
+  slowest_ms = interval_ms(settings.base_rate)
+  if settings.max_rate <= settings.base_rate { fail :max_rate_too_low }
+  if settings.av_delay_ms < 1 { fail :av_delay_too_short }
+  if settings.echo_ms < 0 { fail :negative_echo }
+  if settings.echo_ms >= slowest_ms - settings.av_delay_ms { fail :waits_too_long }
+
+  fastest_ms = interval_ms(settings.max_rate)
+  Pacer {
+    settings,
+    slowest_ms,
+    fastest_ms,
+    atrium_wait: max(slowest_ms - settings.av_delay_ms, fastest_ms),
+    ventricle_wait: slowest_ms,
+    atrium_hold: fastest_ms,
+    ventricle_hold: fastest_ms,
+    echo_left: settings.echo_ms,
+  }
+}
+
+// The time from one beat to the next. It's rounded up, so that the rate is never exceeded.
+pub fn interval_ms(rate: Rate) -> Int { minute_ms.ceil_div(rate) }
+
+// Moves on by one millisecond. A beat that's heard just as a wait runs out is in time.
+pub fn Pacer.tick(edit self, heard: Heard) -> Response {
+  claim never allocates
+
+  is_echo = @echo_left > 0
+  atrium_is_due = @atrium_wait == 1
+  ventricle_is_due = @ventricle_wait == 1
+  @atrium_wait = counted_down(@atrium_wait)
+  @ventricle_wait = counted_down(@ventricle_wait)
+  @atrium_hold = counted_down(@atrium_hold)
+  @ventricle_hold = counted_down(@ventricle_hold)
+  @echo_left = counted_down(@echo_left)
+
+  var response = Response { atrium: none, ventricle: none }
+  if heard.atrium and is_echo {
+    response.atrium = :echo
+    @atrium_wait = max(@atrium_wait, @fastest_ms)
+  } else if heard.atrium {
+    response.atrium = :sensed
+    @atrium_wait = 0
+    @ventricle_wait = min(@ventricle_wait, max(@settings.av_delay_ms, @ventricle_hold))
+  } else if atrium_is_due and not heard.ventricle {
+    response.atrium = :paced
+  }
+
+  if response.atrium is not none { @atrium_hold = @fastest_ms }
+
+  if heard.ventricle or ventricle_is_due {
+    response.ventricle = if heard.ventricle { :sensed } else { :paced }
+    @atrium_wait = max(@slowest_ms - @settings.av_delay_ms, @atrium_hold)
+    @ventricle_wait = @slowest_ms
+    @ventricle_hold = @fastest_ms
+    @echo_left = @settings.echo_ms
+  }
+
+  response
+}
+
+fn counted_down(left: Int) -> Int {
+  if left > 0 { left - 1 } else { 0 }
+}

@@ -1,0 +1,54 @@
+// Lists what a pacer does up to a time, given the times of the heart's own beats.
+fn story(settings: Settings, atrium: [Int], ventricle: [Int], until: Int) -> Text {
+  var pacer = Pacer.new(settings), events = List<Text>()
+  for now in 1..=until {
+    response = pacer.tick(Heard { atrium: atrium.has(now), ventricle: ventricle.has(now) })
+    if response.atrium is some(event) { events.push("A {event.name} {now}") }
+    if response.ventricle is some(event) { events.push("V {event.name} {now}") }
+  }
+
+  events.join(", ")
+}
+
+const usual = Settings {}
+
+test "a silent heart is paced in both places at the base rate" {
+  expect story(usual, [], [], 2000) == "A paced 840, V paced 1000, A paced 1840, V paced 2000"
+}
+
+test "a heart that beats in time is left alone, even at the last moment" {
+  expect story(usual, [600, 1540], [700, 1700], 2000)
+    == "A sensed 600, V sensed 700, A sensed 1540, V sensed 1700"
+}
+
+test "the ventricle is paced when it doesn't follow the atrium" {
+  expect story(usual, [600, 700], [], 1000) == "A sensed 600, A sensed 700, V paced 760"
+}
+
+test "a fast atrium is followed no faster than the maximum rate" {
+  expect story(usual, [300, 790], [], 1000)
+    == "A sensed 300, V paced 500, A sensed 790, V paced 1000"
+}
+
+test "a beat in the ventricle restarts both waits" {
+  expect story(usual, [], [840], 1840) == "V sensed 840, A paced 1680, V paced 1840"
+}
+
+test "an echo isn't followed" {
+  expect story(usual, [280], [], 1000) == "A echo 280, A paced 840, V paced 1000"
+  expect story(usual, [281], [], 1000) == "A sensed 281, V paced 500"
+}
+
+test "the atrium's pulse is held back if it would come too soon after an echo" {
+  expect story(Settings { max_rate: 100 }, [280], [], 1000)
+    == "A echo 280, A paced 880, V paced 1000"
+}
+
+test "settings that contradict each other are refused" {
+  expect Pacer.new(Settings { base_rate: 120 }) fails :max_rate_too_low
+  expect Pacer.new(Settings { av_delay_ms: each(0, Int.min_value()) }) fails :av_delay_too_short
+  expect Pacer.new(Settings { echo_ms: -1 }) fails :negative_echo
+  expect Pacer.new(Settings { echo_ms: each(840, Int.max_value()) }) fails :waits_too_long
+  expect Pacer.new(Settings { av_delay_ms: Int.max_value() }) fails :waits_too_long
+  expect Pacer.new(Settings { echo_ms: 839 }) succeeds
+}
