@@ -51,10 +51,23 @@ pub type Pacer {
   pub readonly ventricle_hold: Int,
   pub readonly echo_left: Int,
 }
+  claim @slowest_ms == interval_ms(@settings.base_rate)
+  claim @fastest_ms == interval_ms(@settings.max_rate) and 1 <= @fastest_ms <= @slowest_ms
+  claim 1 <= @settings.av_delay_ms and 0 <= @echo_left <= @settings.echo_ms
+  claim @settings.av_delay_ms + @settings.echo_ms < @slowest_ms
+  claim 0 <= @atrium_hold <= @fastest_ms and 0 <= @ventricle_hold <= @fastest_ms
+  claim @atrium_wait == 0 or @atrium_hold <= @atrium_wait
+  claim max(1, @ventricle_hold) <= @ventricle_wait <= @slowest_ms
 
 // A new pacer acts as if both leads had just heard a beat, so that swapping one pacer for another
 // can't get round the maximum rate.
 pub fn Pacer.new(settings: Settings) -> Pacer fails BadSettings {
+  claim succeeds
+    == (settings.base_rate < settings.max_rate
+      and settings.av_delay_ms >= 1
+      and settings.echo_ms >= 0
+      and settings.av_delay_ms + settings.echo_ms < interval_ms(settings.base_rate))
+
   slowest_ms = interval_ms(settings.base_rate)
   if settings.max_rate <= settings.base_rate { fail :max_rate_too_low }
   if settings.av_delay_ms < 1 { fail :av_delay_too_short }
@@ -75,7 +88,11 @@ pub fn Pacer.new(settings: Settings) -> Pacer fails BadSettings {
 }
 
 // The time from one beat to the next. It's rounded up, so that the rate is never exceeded.
-pub fn interval_ms(rate: Rate) -> Int { minute_ms.ceil_div(rate) }
+pub fn interval_ms(rate: Rate) -> Int {
+  claim (result - 1) * rate < 60_000 <= result * rate
+
+  minute_ms.ceil_div(rate)
+}
 
 // Moves on by one millisecond. A beat that's heard just as a wait runs out is in time.
 pub fn Pacer.tick(edit self, heard: Heard) -> Response {
