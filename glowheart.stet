@@ -6,17 +6,27 @@ pub module
 
 import ./src/cell as cells
 import ./src/pacer as pacing
+import ./src/strip as strips
 import ./src/tissue { Tissue }
-
-pub type Rest = cells.Rest
-
-pub type Delay = cells.Delay
 
 pub type Cell = cells.Cell
 pub type Chamber = cells.Chamber
+pub type Delay = cells.Delay
 pub type Phase = cells.Phase
+pub type Rest = cells.Rest
 pub type Spot = cells.Spot
+
+pub type BadSettings = pacing.BadSettings
+pub type Event = pacing.Event
+pub type Heard = pacing.Heard
+pub type Pacer = pacing.Pacer
 pub type Rate = pacing.Rate
+pub type Response = pacing.Response
+pub type Settings = pacing.Settings
+
+pub type Mark = strips.Mark
+pub type Note = strips.Note
+pub type Strip = strips.Strip
 
 // A call that fails with this has changed nothing.
 pub data OffGrid { spot: Spot }
@@ -25,13 +35,28 @@ OffGrid is Shown {
   fn text(self) -> Text { "({@spot.x}, {@spot.y}) is off the grid" }
 }
 
+// The two cells that a pacer listens to and sends its pulses to.
+pub data Leads { atrium: Spot, ventricle: Spot }
+
+// One cell under both leads would get two pulses a beat, which could be over the maximum rate.
+pub data LeadsTogether {}
+
+LeadsTogether is Shown {
+  fn text(self) -> Text { "the pacer's two leads must be on different spots" }
+}
+
 pub type Heart {
   tissue: Tissue,
   pub readonly now_ms: Int = 0,
   nodes: List<Node> = [],
   // The cells to stimulate in the next millisecond.
   touched: List<Spot> = [],
+  implant: Implant? = none,
+  // What the caller has done since the last millisecond, which is marked on the next.
+  notes: List<Note> = [],
 }
+
+data Implant { pacer: Pacer, leads: Leads }
 
 // One of the heart's own pacemakers.
 data Node { spot: Spot, interval_ms: Int, wait_ms: Int }
@@ -73,12 +98,14 @@ pub fn Heart.unblock(edit self, pathway: [Spot]) fails OffGrid { @set_blocked(pa
 fn Heart.set_blocked(edit self, pathway: [Spot], is_blocked: Bool) {
   @check(pathway)
   for spot in pathway { @tissue.set_blocked(spot, is_blocked) }
+  @notes.push(if is_blocked { :blocked } else { :unblocked })
 }
 
 // Fires a cell in the next millisecond, if it's ready by then.
 pub fn Heart.touch(edit self, spot: Spot) fails OffGrid {
   @check([spot])
   @touched.push(spot)
+  @notes.push(:touched)
 }
 
 // Has a cell fire by itself whenever it hasn't fired for one beat at this rate. So a slow node
@@ -96,18 +123,39 @@ pub fn Heart.set_node(edit self, spot: Spot, rate: Rate) fails OffGrid {
 
 pub fn Heart.remove_node(edit self, spot: Spot) { @nodes.retain(node => node.spot != spot) }
 
+// Switches on a new pacer, in place of any other. Its waits start now.
+pub fn Heart.start_pacer(edit self, leads: Leads, settings: Settings = Settings {})
+    fails OffGrid | LeadsTogether | BadSettings {
+  @check([leads.atrium, leads.ventricle])
+  if leads.atrium == leads.ventricle { fail LeadsTogether {} }
+  @implant = Implant { pacer: Pacer.new(settings), leads }
+  @notes.push(:pacer_on)
+}
+
+pub fn Heart.stop_pacer(edit self) {
+  if @implant.take() is not none { @notes.push(:pacer_off) }
+}
+
+// Returns the pacer if it's on, so that its countdowns can be shown.
+pub fn Heart.pacer(self) -> Pacer? { @implant?.pacer }
+
 // Returns none where there's no cell.
 pub fn Heart.phase(self, spot: Spot) -> Phase? {
   if @tissue.has(spot) { @tissue.phase(spot) } else { none }
 }
 
-// Runs the toy for this many milliseconds.
-pub fn Heart.advance(edit self, ms: Size) {
-  for _ in 0..ms { @tick() }
+// Runs the toy for this many milliseconds, and returns the strip for them.
+pub fn Heart.advance(edit self, ms: Size) -> Strip {
+  var strip = Strip { first_ms: @now_ms + 1 }
+  for _ in 0..ms { @tick(edit strip) }
+  strip
 }
 
-fn Heart.tick(edit self) {
+fn Heart.tick(edit self, edit strip: Strip) {
   @now_ms += 1
+  for note in @notes { strip.marks.push(Mark { at_ms: @now_ms, note }) }
+  @notes.clear()
+
   @tissue.step()
   for spot in @touched { _ = @tissue.stimulate(spot) }
   @touched.clear()
@@ -117,8 +165,42 @@ fn Heart.tick(edit self) {
     if node.wait_ms == 0 { _ = @tissue.stimulate(node.spot) }
   }
 
+  // The pacer comes after the heart's own beats, so it hears all of those and none of its own. The
+  // nodes restart after that, since a paced beat restarts them too.
+  if edit @implant is some(implant) { implant.tick(edit @tissue, @now_ms, edit strip.marks) }
+
   for edit node in @nodes {
     if node.wait_ms == 0 or @tissue.has_just_fired(node.spot) { node.wait_ms = node.interval_ms }
+  }
+}
+
+fn Implant.tick(edit self, edit tissue: Tissue, at_ms: Int, edit marks: List<Mark>) {
+  response = @pacer.tick(pacing.Heard {
+    atrium: tissue.has_just_fired(@leads.atrium),
+    ventricle: tissue.has_just_fired(@leads.ventricle),
+  })
+
+  if response.atrium is some(event) {
+    note: Note = match event {
+      :sensed => :atrium_sensed
+      :echo => :atrium_echo
+      :paced => if tissue.stimulate(@leads.atrium) { :atrium_paced } else { :atrium_pulse_lost }
+    }
+
+    marks.push(Mark { at_ms, note })
+  }
+
+  if response.ventricle is some(event) {
+    note: Note = match event {
+      :sensed | :echo => :ventricle_sensed
+      :paced => if tissue.stimulate(@leads.ventricle) {
+        :ventricle_paced
+      } else {
+        :ventricle_pulse_lost
+      }
+    }
+
+    marks.push(Mark { at_ms, note })
   }
 }
 

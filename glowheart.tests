@@ -75,6 +75,64 @@ test "a spot that's off the grid is refused, and nothing changes" {
   expect heart.unblock([middle, spot]) fails OffGrid { .. }
   expect heart.touch(spot) fails OffGrid { .. }
   expect heart.set_node(spot, 60) fails OffGrid { .. }
+  expect heart.start_pacer(Leads { atrium: spot, ventricle: middle }) fails OffGrid { .. }
+  expect heart.start_pacer(Leads { atrium: middle, ventricle: spot }) fails OffGrid { .. }
   expect heart.phase(spot) is none
   expect heart == strand()
+}
+
+const ends = Leads { atrium: left_end, ventricle: right_end }
+
+fn story(strip: Strip) -> Text {
+  strip.marks.map(mark => "{mark.note.label} {mark.at_ms}").join(", ")
+}
+
+test "the pacer hears the wave that its pulse starts, but not the pulse" {
+  var heart = strand()
+  heart.start_pacer(ends)
+  expect story(heart.advance(1700)) == "on 1, AP 840, VS 844, AP 1684, VS 1688"
+}
+
+test "the pacer bridges a blocked pathway, and stands back once it's open" {
+  var heart = strand()
+  heart.set_node(left_end, 75)
+  heart.start_pacer(ends)
+  heart.block([middle])
+  expect story(heart.advance(1000)) == "on 1, block 1, AS 800, VP 960"
+  expect heart.phase(right_end) == :resting(11)
+  heart.unblock([middle])
+  expect story(heart.advance(1000)) == "open 1001, AS 1600, VS 1604"
+  heart.stop_pacer()
+  expect story(heart.advance(2000)) == "off 2001"
+}
+
+test "a pulse into a cell that can't fire is marked as lost" {
+  var heart = strand()
+  heart.start_pacer(ends)
+  heart.block([left_end, right_end])
+  expect story(heart.advance(1000)) == "on 1, block 1, AP? 840, VP? 1000"
+}
+
+test "a paced beat restarts the node under the lead" {
+  var heart = strand()
+  heart.set_node(left_end, 60)
+  heart.start_pacer(ends)
+  expect firing_times(edit heart, left_end, 2000) == [840, 1684]
+}
+
+test "a touch at the last moment calls the pulse off" {
+  var heart = strand()
+  heart.start_pacer(ends)
+  _ = heart.advance(839)
+  heart.touch(left_end)
+  expect story(heart.advance(10)) == "touch 840, AS 840, VS 844"
+}
+
+test "bad settings or leads leave the old pacer running" {
+  var heart = strand()
+  heart.start_pacer(ends)
+  _ = heart.advance(100)
+  expect heart.start_pacer(ends, Settings { max_rate: 30 }) fails BadSettings.max_rate_too_low
+  expect heart.start_pacer(Leads { atrium: middle, ventricle: middle }) fails LeadsTogether {}
+  expect heart.pacer()?.ventricle_wait == 900
 }
