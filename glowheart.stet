@@ -5,6 +5,7 @@
 pub module
 
 import ./src/cell as cells
+import ./src/muscle { Muscle }
 import ./src/pacer as pacing
 import ./src/strip as strips
 import ./src/tissue { Tissue }
@@ -15,6 +16,7 @@ pub type Delay = cells.Delay
 pub type Phase = cells.Phase
 pub type Rest = cells.Rest
 pub type Spot = cells.Spot
+pub type Squeeze = muscle.Squeeze
 
 pub type BadSettings = pacing.BadSettings
 pub type Event = pacing.Event
@@ -47,6 +49,7 @@ LeadsTogether is Shown {
 
 pub type Heart {
   tissue: Tissue,
+  muscle: Muscle = Muscle.new(),
   pub readonly now_ms: Int = 0,
   nodes: List<Node> = [],
   // The cells to stimulate in the next millisecond.
@@ -144,6 +147,9 @@ pub fn Heart.phase(self, spot: Spot) -> Phase? {
   if @tissue.has(spot) { @tissue.phase(spot) } else { none }
 }
 
+// Says how far a chamber has squeezed, from 0 to 1000. It moves smoothly enough to drive a motor.
+pub fn Heart.squeeze(self, chamber: Chamber) -> Squeeze { @muscle.squeeze(chamber) }
+
 // Runs the toy for this many milliseconds, and returns the strip for them.
 pub fn Heart.advance(edit self, ms: Size) -> Strip {
   var strip = Strip { first_ms: @now_ms + 1 }
@@ -172,6 +178,8 @@ fn Heart.tick(edit self, edit strip: Strip) {
   for edit node in @nodes {
     if node.wait_ms == 0 or @tissue.has_just_fired(node.spot) { node.wait_ms = node.interval_ms }
   }
+
+  @muscle.tick(@tissue.tallies)
 }
 
 fn Implant.tick(edit self, edit tissue: Tissue, at_ms: Int, edit marks: List<Mark>) {

@@ -136,3 +136,21 @@ test "bad settings or leads leave the old pacer running" {
   expect heart.start_pacer(Leads { atrium: middle, ventricle: middle }) fails LeadsTogether {}
   expect heart.pacer()?.ventricle_wait == 900
 }
+
+test "a chamber squeezes smoothly while its cells are busy, and then relaxes" {
+  var heart = strand()
+  heart.draw(spots_of("##", '#'), Cell { delay_ms: 1, rest_ms: 400, chamber: :left_atrium })
+  heart.draw(spots_of("   ##", '#'), Cell { delay_ms: 1, rest_ms: 400, chamber: :left_ventricle })
+  heart.block([right_end])
+  heart.touch(left_end)
+  for _ in 0..1000 {
+    before = heart.squeeze(:left_atrium)
+    _ = heart.advance(1)
+    expect (heart.squeeze(:left_atrium) - before).abs() <= 32
+    if heart.now_ms == 400 {
+      expect Chamber.all.map(chamber => heart.squeeze(chamber)) == [0, 1000, 0, 500]
+    }
+  }
+
+  expect Chamber.all.all(chamber => heart.squeeze(chamber) == 0)
+}

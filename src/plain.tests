@@ -1,6 +1,7 @@
 // A slow model of the cells, one at a time, for other tests to compare with. It keeps the times at
 // which things happen, where the real code keeps countdowns.
-import ./cell { Cell, Phase, Spot }
+import ./cell { Cell, Chamber, Phase, Spot }
+import ./muscle { Tally }
 
 pub data PlainCell {
   cell: Cell,
@@ -59,3 +60,14 @@ pub fn PlainTissue.phase(self, spot: Spot) -> Phase? {
 }
 
 pub fn PlainTissue.has_just_fired(self, spot: Spot) -> Bool { @cells.get(spot)?.fired_at == @now }
+
+pub fn PlainTissue.tally(self, chamber: Chamber) -> Tally {
+  var tally = Tally {}
+  for _, plain in @cells {
+    if not plain.is_drawn or plain.cell.chamber != chamber { continue }
+    tally.cells += 1
+    if plain.passes_at is not none or @now < plain.ready_at { tally.busy += 1 }
+  }
+
+  tally
+}

@@ -1,6 +1,7 @@
 // A patch of 64 by 8 cells. Each of its lines is a Word, and the eight are stored plane by plane so
 // that vector instructions can work on them together.
-import ./cell { Cell, Phase, countdown_bits, delay_bits }
+import ./cell { Cell, Chamber, Phase, countdown_bits, delay_bits }
+import ./muscle { Tallies, chamber_count }
 import ./word { Word }
 
 pub const columns = 64
@@ -23,13 +24,23 @@ pub type Tile {
   blocked: Plane = blank,
   delays: [Plane; delay_bits] = [blank; delay_bits],
   rests: [Plane; countdown_bits] = [blank; countdown_bits],
+  chambers: [Plane; chamber_count] = [blank; chamber_count],
 }
 
 pub fn Tile.new() -> Tile { Tile {} }
 
 // Leaves the countdown alone, so that drawing over a cell can't cut its rest short. For the same
 // reason, an erased cell keeps the length of the rest that it may be about to start.
-pub fn Tile.draw(edit self, x: Column, y: Line, drawn: Cell?) {
+pub fn Tile.draw(edit self, x: Column, y: Line, drawn: Cell?, edit tallies: Tallies) {
+  is_busy = @left(x, y) > 0
+  for chamber in Chamber.all {
+    is_member = drawn?.chamber == chamber
+    change = Int(is_member) - Int(has(@chambers[Int(chamber)], x, y))
+    tallies[Int(chamber)].cells += change
+    if is_busy { tallies[Int(chamber)].busy += change }
+    set(edit @chambers[Int(chamber)], x, y, is_member)
+  }
+
   set(edit @drawn, x, y, drawn is not none)
   cell = drawn else return
   for b in 0..delay_bits { set(edit @delays[b], x, y, (cell.delay_ms >> b) & 1 == 1) }
@@ -42,9 +53,14 @@ pub fn Tile.set_blocked(edit self, x: Column, y: Line, is_blocked: Bool) {
 
 pub fn Tile.phase(self, x: Column, y: Line) -> Phase? {
   if not has(@drawn, x, y) { return none }
+  left = @left(x, y)
+  if left == 0 { :ready } else if has(@firing, x, y) { :firing(left) } else { :resting(left) }
+}
+
+fn Tile.left(self, x: Column, y: Line) -> Int {
   var left = 0
   for b in 0..countdown_bits { left += Int(has(@countdown[b], x, y)) << b }
-  if left == 0 { :ready } else if has(@firing, x, y) { :firing(left) } else { :resting(left) }
+  left
 }
 
 pub fn Tile.has_just_fired(self, x: Column, y: Line) -> Bool { has(@fired, x, y) }
@@ -64,19 +80,21 @@ pub inline fn Tile.count_down(edit self) -> (Plane, Bool) {
 }
 
 // Starts the rest of the cells that have finished firing, and returns those that pass the pulse on.
-pub inline fn Tile.start_rest(edit self, ended: Plane) -> Plane {
-  var passing = blank
+pub inline fn Tile.start_rest(edit self, ended: Plane, edit tallies: Tallies) -> Plane {
+  var passing = blank, recovered = blank
   for y in 0..lines {
     var word = @word(y)
+    recovered[y] = ended[y] & ~word.firing
     passing[y] = word.start_rest(ended[y], across(@rests, y)) & @conducting(y)
     @set_word(y, word)
   }
 
+  @count_by_chamber(recovered, (chamber, count) => tallies[chamber].busy -= count)
   passing
 }
 
 // Fires those of the stimulated cells that can fire, and returns them.
-pub inline fn Tile.fire(edit self, stimulated: Plane) -> Plane {
+pub inline fn Tile.fire(edit self, stimulated: Plane, edit tallies: Tallies) -> Plane {
   var fired = blank
   for y in 0..lines {
     var word = @word(y)
@@ -85,7 +103,21 @@ pub inline fn Tile.fire(edit self, stimulated: Plane) -> Plane {
     @set_word(y, word)
   }
 
+  @count_by_chamber(fired, (chamber, count) => tallies[chamber].busy += count)
   fired
+}
+
+// Visits each chamber that has any of these cells, with how many it has.
+inline fn Tile.count_by_chamber(self, cells: Plane, visit: fn(Int, Int)) {
+  for chamber in 0..chamber_count {
+    var members = blank
+    for y in 0..lines { members[y] = cells[y] & @chambers[chamber][y] }
+    if is_blank(members) { continue }
+
+    var count = 0
+    for y in 0..lines { count += members[y].count_ones() }
+    visit(chamber, count)
+  }
 }
 
 inline fn Tile.conducting(self, y: Line) -> u64 { @drawn[y] & ~@blocked[y] }

@@ -1,10 +1,12 @@
 // A grid of cells, and the waves that cross it.
 import ./cell { Cell, Phase, Spot }
+import ./muscle { Tallies, Tally, chamber_count }
 import ./tile { Column, Line, Plane, Tile, blank, columns, lines }
 
 pub type Tissue {
   pub readonly width: Size,
   pub readonly height: Size,
+  pub readonly tallies: Tallies = [Tally {}; chamber_count],
   tiles_across: Size,
   // These three have an item for each tile, row by row.
   tiles: List<Tile>,
@@ -43,7 +45,7 @@ inline fn Tissue.place(self, spot: Spot) -> Place {
 // Draws a cell, or erases it if `cell` is none.
 pub fn Tissue.draw(edit self, spot: Spot, cell: Cell?) {
   at = @place(spot)
-  @tiles[at.tile].draw(at.x, at.y, cell)
+  @tiles[at.tile].draw(at.x, at.y, cell, edit @tallies)
 }
 
 pub fn Tissue.set_blocked(edit self, spot: Spot, is_blocked: Bool) {
@@ -83,7 +85,7 @@ pub simd fn Tissue.step(edit self) {
     @is_awake[index] = was_busy
     if tile.is_blank(ended) { continue }
 
-    passing = @tiles[index].start_rest(ended)
+    passing = @tiles[index].start_rest(ended, edit @tallies)
     if tile.is_blank(passing) { continue }
     pass_on(edit @inboxes, @tiles_across, index, passing)
     has_passed = true
@@ -99,7 +101,7 @@ pub simd fn Tissue.step(edit self) {
 }
 
 inline fn Tissue.fire(edit self, index: Int, stimulated: Plane) -> Bool {
-  fired = @tiles[index].fire(stimulated)
+  fired = @tiles[index].fire(stimulated, edit @tallies)
   if tile.is_blank(fired) { return false }
   @is_awake[index] = true
   true

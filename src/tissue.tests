@@ -1,4 +1,5 @@
 import random
+import ./cell { Chamber }
 import ./plain { PlainTissue }
 
 fn sheet(width: Size, height: Size, cell: Cell) -> Tissue {
@@ -56,11 +57,12 @@ test "nothing that's done to a cell cuts its rest short" {
 }
 
 fn any_cell(edit rng: random.Rng) -> Cell {
+  chamber: Chamber? = Chamber.all.get(rng.below(5))
   if rng.below(20) == 0 {
-    return Cell { delay_ms: 1 + rng.below(31), rest_ms: 1 + rng.below(511) }
+    return Cell { delay_ms: 1 + rng.below(31), rest_ms: 1 + rng.below(511), chamber }
   }
 
-  Cell { delay_ms: 1 + rng.below(3), rest_ms: 1 + rng.below(12) }
+  Cell { delay_ms: 1 + rng.below(3), rest_ms: 1 + rng.below(12), chamber }
 }
 
 test "the tissue agrees with a plain model while it's redrawn and blocked" (seed: u32) {
@@ -97,6 +99,7 @@ test "the tissue agrees with a plain model while it's redrawn and blocked" (seed
 
     tissue.step()
     model.step()
+    for chamber in Chamber.all { expect tissue.tallies[Int(chamber)] == model.tally(chamber) }
     for spot in spots {
       expect tissue.phase(spot) == model.phase(spot)
       expect tissue.has_just_fired(spot) == model.has_just_fired(spot)
