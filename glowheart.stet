@@ -180,6 +180,7 @@ fn Heart.tick(edit self, edit strip: Strip) {
   }
 
   @muscle.tick(@tissue.tallies)
+  strip.levels.push(@muscle.level())
 }
 
 fn Implant.tick(edit self, edit tissue: Tissue, at_ms: Int, edit marks: List<Mark>) {

@@ -71,3 +71,34 @@ test "a touch on a ventricle echoes in the atrium, and doesn't start an endless 
   expect labels(toy.advance(400)) == ["AE", "VS", "touch"]
   expect labels(settled(edit toy)) == ["AP", "VS"]
 }
+
+test "a beat draws a small bump, a tall spike and a swell, and then the line is flat" {
+  var toy = heart()
+  levels = toy.advance(1660).levels
+  expect levels[..833].all(level => level == 0)
+  expect levels[833..960].max() is some(bump) and 100 <= bump <= 250
+  expect levels[960..1080].max() is some(spike) and 900 <= spike <= 1100
+  expect levels[1200..1450].max() is some(swell) and 150 <= swell <= 400
+  expect levels.last() == 0
+}
+
+test "the show is the same however its time is cut into calls" (cuts: [u8]) {
+  var whole = heart()
+  whole.start_pacer(leads)
+  whole.block(av_node)
+  var pieces = copy whole
+  var strip = pieces.advance(800)
+  for ms in cuts.first_items(20) { strip.extend(pieces.advance(ms)) }
+  expect strip == whole.advance(strip.levels.size)
+  expect pieces == whole
+}
+
+test "a scrolling strip keeps just its latest milliseconds" {
+  var toy = heart()
+  toy.start_pacer(leads)
+  var twin = copy toy, strip = toy.advance(2000)
+  ms = each(0, 1155, 1156, 2000, 2001)
+  strip.keep_last(ms)
+  _ = twin.advance(max(2000 - ms, 0))
+  expect strip == twin.advance(min(ms, 2000))
+}

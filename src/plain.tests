@@ -67,6 +67,8 @@ pub fn PlainTissue.tally(self, chamber: Chamber) -> Tally {
     if not plain.is_drawn or plain.cell.chamber != chamber { continue }
     tally.cells += 1
     if plain.passes_at is not none or @now < plain.ready_at { tally.busy += 1 }
+    if plain.fired_at == @now { tally.fired += 1 }
+    if plain.ready_at == @now { tally.recovered += 1 }
   }
 
   tally

@@ -18,5 +18,23 @@ pub table Note         | label: Str {
 
 pub data Mark { at_ms: Int, note: Note }
 
-// The marks are in order of time.
-pub data Strip { first_ms: Int, marks: List<Mark> = [] }
+// It has the line's height for each millisecond from `first_ms` on, and its marks in order of time.
+pub data Strip { first_ms: Int, levels: List<i32> = [], marks: List<Mark> = [] }
+
+// Adds the strip that comes right after this one.
+pub fn Strip.extend(edit self, later: Strip) {
+  require later.first_ms == @first_ms + @levels.size
+
+  @levels.extend(later.levels)
+  @marks.extend(later.marks)
+}
+
+// Drops all but the latest milliseconds, as a scrolling display does.
+pub fn Strip.keep_last(edit self, ms: Size) {
+  if @levels.size <= ms { return }
+  dropped = @levels.size - ms
+  first_ms = @first_ms + dropped
+  @levels.remove_range(0, dropped)
+  @marks.retain(mark => mark.at_ms >= first_ms)
+  @first_ms = first_ms
+}

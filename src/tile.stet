@@ -89,7 +89,11 @@ pub inline fn Tile.start_rest(edit self, ended: Plane, edit tallies: Tallies) ->
     @set_word(y, word)
   }
 
-  @count_by_chamber(recovered, (chamber, count) => tallies[chamber].busy -= count)
+  @count_by_chamber(recovered, (chamber, count) => {
+    tallies[chamber].busy -= count
+    tallies[chamber].recovered += count
+  })
+
   passing
 }
 
@@ -103,7 +107,11 @@ pub inline fn Tile.fire(edit self, stimulated: Plane, edit tallies: Tallies) -> 
     @set_word(y, word)
   }
 
-  @count_by_chamber(fired, (chamber, count) => tallies[chamber].busy += count)
+  @count_by_chamber(fired, (chamber, count) => {
+    tallies[chamber].busy += count
+    tallies[chamber].fired += count
+  })
+
   fired
 }
 

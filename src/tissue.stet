@@ -78,6 +78,8 @@ pub fn Tissue.stimulate(edit self, spot: Spot) -> Bool {
 pub simd fn Tissue.step(edit self) {
   claim never allocates
 
+  for edit tally in @tallies { tally = Tally { ..tally, fired: 0, recovered: 0 } }
+
   var has_passed = false
   for index in 0..@tiles.size {
     if not @is_awake[index] { continue }
