@@ -5,6 +5,7 @@
 pub module
 
 import ./src/cell as cells
+import ./src/frame as frames
 import ./src/muscle { Muscle }
 import ./src/pacer as pacing
 import ./src/strip as strips
@@ -16,7 +17,6 @@ pub type Delay = cells.Delay
 pub type Phase = cells.Phase
 pub type Rest = cells.Rest
 pub type Spot = cells.Spot
-pub type Squeeze = muscle.Squeeze
 
 pub type BadSettings = pacing.BadSettings
 pub type Event = pacing.Event
@@ -26,8 +26,11 @@ pub type Rate = pacing.Rate
 pub type Response = pacing.Response
 pub type Settings = pacing.Settings
 
+pub type Frame = frames.Frame
+pub type Lamp = frames.Lamp
 pub type Mark = strips.Mark
 pub type Note = strips.Note
+pub type Squeeze = muscle.Squeeze
 pub type Strip = strips.Strip
 
 // A call that fails with this has changed nothing.
@@ -146,6 +149,9 @@ pub fn Heart.pacer(self) -> Pacer? { @implant?.pacer }
 pub fn Heart.phase(self, spot: Spot) -> Phase? {
   if @tissue.has(spot) { @tissue.phase(spot) } else { none }
 }
+
+// Returns the lamps as they are now.
+pub fn Heart.frame(self) -> Frame { @tissue.frame() }
 
 // Says how far a chamber has squeezed, from 0 to 1000. It moves smoothly enough to drive a motor.
 pub fn Heart.squeeze(self, chamber: Chamber) -> Squeeze { @muscle.squeeze(chamber) }

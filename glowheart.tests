@@ -154,3 +154,15 @@ test "a chamber squeezes smoothly while its cells are busy, and then relaxes" {
 
   expect Chamber.all.all(chamber => heart.squeeze(chamber) == 0)
 }
+
+test "a frame shows what each cell is doing" {
+  var heart = strand()
+  heart.erase([right_end])
+  heart.block([Spot { x: 3, y: 0 }])
+  heart.touch(left_end)
+  _ = heart.advance(2)
+  frame = heart.frame()
+  expect frame.brightness == [76, 255, 32, 8, 0]
+  expect List.filled_by(5, x => frame.lamp(Spot { x, y: 0 }))
+    == [:resting, :firing, :ready, :blocked, :unlit]
+}

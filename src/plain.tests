@@ -73,3 +73,13 @@ pub fn PlainTissue.tally(self, chamber: Chamber) -> Tally {
 
   tally
 }
+
+pub fn PlainTissue.brightness(self, spot: Spot) -> Int {
+  phase = @phase(spot) else return 0
+  if @blocked.has(spot) { return 8 }
+  match phase {
+    :ready => 32
+    :resting(left) => 64 + left / 4
+    :firing(_) => 255
+  }
+}

@@ -1,6 +1,7 @@
 // A patch of 64 by 8 cells. Each of its lines is a Word, and the eight are stored plane by plane so
 // that vector instructions can work on them together.
 import ./cell { Cell, Chamber, Phase, countdown_bits, delay_bits }
+import ./frame
 import ./muscle { Tallies, chamber_count }
 import ./word { Word }
 
@@ -125,6 +126,57 @@ inline fn Tile.count_by_chamber(self, cells: Plane, visit: fn(Int, Int)) {
     var count = 0
     for y in 0..lines { count += members[y].count_ones() }
     visit(chamber, count)
+  }
+}
+
+// Returns the brightness of each cell in a line.
+pub inline fn Tile.lamps(self, y: Line) -> [u8; columns] {
+  word = @word(y)
+  conducting = @conducting(y)
+  resting = conducting & word.busy() & ~word.firing
+
+  // The brightness is worked out bit-sliced too. A resting cell's is 64 plus its countdown's top
+  // seven bits, and that sum carries into the top bit only.
+  var planes = [u64(0); 8]
+  for b in 0..6 { planes[b] = resting & word.countdown[b + 2] }
+  planes[6] = resting & ~word.countdown[8]
+  planes[7] = resting & word.countdown[8]
+  light(edit planes, @drawn[y] & @blocked[y], frame.blocked_glow)
+  light(edit planes, conducting & ~word.busy(), frame.ready_glow)
+  light(edit planes, conducting & word.firing, frame.firing_glow)
+  unslice(planes)
+}
+
+inline fn light(edit planes: [u64; 8], cells: u64, glow: u8) {
+  for b in 0..8 {
+    planes[b] |= if (glow >> b) & 1 == 1 { cells } else { 0 }
+  }
+}
+
+// Turns eight planes into a byte for each cell, by transposing them as a matrix of bits and then as
+// a matrix of bytes.
+inline fn unslice(planes: [u64; 8]) -> [u8; columns] {
+  var words = planes
+  swap_blocks(edit words, 1, 1, 0x5555_5555_5555_5555)
+  swap_blocks(edit words, 2, 2, 0x3333_3333_3333_3333)
+  swap_blocks(edit words, 4, 4, 0x0f0f_0f0f_0f0f_0f0f)
+  swap_blocks(edit words, 1, 8, 0x00ff_00ff_00ff_00ff)
+  swap_blocks(edit words, 2, 16, 0x0000_ffff_0000_ffff)
+  swap_blocks(edit words, 4, 32, 0x0000_0000_ffff_ffff)
+
+  var bytes = [u8(0); columns]
+  for i in 0..8 { bytes.store_le64(8 * i, words[i]) }
+  bytes
+}
+
+// For each pair of words that are `apart`, swaps the first's high blocks with the second's low
+// ones.
+inline fn swap_blocks(edit words: [u64; 8], apart: Int, block_bits: Int, low_blocks: u64) {
+  for i in 0..8 {
+    if i & apart != 0 { continue }
+    difference = ((words[i] >> block_bits) ^ words[i | apart]) & low_blocks
+    words[i] ^= difference <<% block_bits
+    words[i | apart] ^= difference
   }
 }
 

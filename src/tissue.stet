@@ -1,5 +1,6 @@
 // A grid of cells, and the waves that cross it.
 import ./cell { Cell, Phase, Spot }
+import ./frame { Frame }
 import ./muscle { Tallies, Tally, chamber_count }
 import ./tile { Column, Line, Plane, Tile, blank, columns, lines }
 
@@ -63,6 +64,20 @@ pub fn Tissue.phase(self, spot: Spot) -> Phase? {
 pub fn Tissue.has_just_fired(self, spot: Spot) -> Bool {
   at = @place(spot)
   @tiles[at.tile].has_just_fired(at.x, at.y)
+}
+
+pub simd fn Tissue.frame(self) -> Frame {
+  var brightness = List<u8>()
+  brightness.reserve(@width * @height)
+  for y in 0..@height {
+    for x in 0..@width by columns {
+      at = @place(Spot { x, y })
+      lamps = @tiles[at.tile].lamps(at.y)
+      brightness.extend(lamps[..min(columns, @width - x)])
+    }
+  }
+
+  Frame { width: @width, height: @height, brightness }
 }
 
 // Fires a cell in the current millisecond if it can fire, and says whether it did.

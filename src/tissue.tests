@@ -100,9 +100,34 @@ test "the tissue agrees with a plain model while it's redrawn and blocked" (seed
     tissue.step()
     model.step()
     for chamber in Chamber.all { expect tissue.tallies[Int(chamber)] == model.tally(chamber) }
+    frame = tissue.frame()
     for spot in spots {
+      expect Int(frame.brightness_at(spot)) == model.brightness(spot)
       expect tissue.phase(spot) == model.phase(spot)
       expect tissue.has_just_fired(spot) == model.has_just_fired(spot)
     }
   }
+}
+
+test "every lamp of a frame matches the model, whatever the grid's size" {
+  (width, height) = each((0, 0), (0, 3), (3, 0), (1, 1), (63, 7), (64, 8), (65, 9), (130, 3))
+  var rng = random.new(1), tissue = Tissue.new(width, height), model = PlainTissue {}
+  for y in 0..height {
+    for x in 0..width {
+      cell = Cell { delay_ms: 1 + rng.below(2), rest_ms: 1 + rng.below(511) }
+      tissue.draw(Spot { x, y }, cell)
+      model.draw(Spot { x, y }, cell)
+      if x == 0 {
+        expect tissue.stimulate(Spot { x, y }) == model.stimulate(Spot { x, y })
+      }
+    }
+  }
+
+  for _ in 0..100 {
+    tissue.step()
+    model.step()
+  }
+
+  expect tissue.frame().brightness.map(glow => Int(glow))
+    == List.filled_by(width * height, i => model.brightness(Spot { x: i % width, y: i / width }))
 }
