@@ -2,7 +2,8 @@
 import ./cell { Cell, Phase, Spot }
 import ./frame { Frame }
 import ./muscle { Tallies, Tally, chamber_count }
-import ./tile { Column, Line, Plane, Tile, blank, columns, lines }
+import ./plane { Column, Line, Plane, blank, columns, lines }
+import ./tile { Tile }
 
 pub type Tissue {
   pub readonly width: Size,
@@ -67,13 +68,15 @@ pub fn Tissue.has_just_fired(self, spot: Spot) -> Bool {
 }
 
 pub simd fn Tissue.frame(self) -> Frame {
-  var brightness = List<u8>()
-  brightness.reserve(@width * @height)
-  for y in 0..@height {
-    for x in 0..@width by columns {
-      at = @place(Spot { x, y })
-      lamps = @tiles[at.tile].lamps(at.y)
-      brightness.extend(lamps[..min(columns, @width - x)])
+  var brightness = List.filled(@width * @height, u8(0))
+  for top in 0..@height by lines {
+    for left in 0..@width by columns {
+      lamps = @tiles[@place(Spot { x: left, y: top }).tile].glow().bytes()
+      count = min(columns, @width - left)
+      for y in 0..min(lines, @height - top) {
+        start = (top + y) * @width + left
+        brightness[start..start + count].copy_from(lamps[y * columns..y * columns + count])
+      }
     }
   }
 
@@ -84,7 +87,7 @@ pub simd fn Tissue.frame(self) -> Frame {
 pub fn Tissue.stimulate(edit self, spot: Spot) -> Bool {
   at = @place(spot)
   var stimulated = blank
-  tile.set(edit stimulated, at.x, at.y, true)
+  plane.set(edit stimulated, at.x, at.y, true)
   @fire(at.tile, stimulated)
 }
 
@@ -100,10 +103,10 @@ pub simd fn Tissue.step(edit self) {
     if not @is_awake[index] { continue }
     (ended, was_busy) = @tiles[index].count_down()
     @is_awake[index] = was_busy
-    if tile.is_blank(ended) { continue }
+    if plane.is_blank(ended) { continue }
 
     passing = @tiles[index].start_rest(ended, edit @tallies)
-    if tile.is_blank(passing) { continue }
+    if plane.is_blank(passing) { continue }
     pass_on(edit @inboxes, @tiles_across, index, passing)
     has_passed = true
   }
@@ -119,7 +122,7 @@ pub simd fn Tissue.step(edit self) {
 
 inline fn Tissue.fire(edit self, index: Int, stimulated: Plane) -> Bool {
   fired = @tiles[index].fire(stimulated, edit @tallies)
-  if tile.is_blank(fired) { return false }
+  if plane.is_blank(fired) { return false }
   @is_awake[index] = true
   true
 }
@@ -139,7 +142,7 @@ inline fn pass_on(edit inboxes: [Inbox], tiles_across: Size, index: Int, passing
     inboxes[index + tiles_across].add(y => if y == 0 { passing[lines - 1] } else { 0 })
   }
 
-  used_columns = tile.columns_of(passing)
+  used_columns = plane.columns_of(passing)
   if used_columns & 1 != 0 and index % tiles_across > 0 {
     inboxes[index - 1].add(y => passing[y] <<% (columns - 1))
   }
