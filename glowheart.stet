@@ -8,6 +8,7 @@ import ./src/cell as cells
 import ./src/frame as frames
 import ./src/muscle { Muscle }
 import ./src/pacer as pacing
+import ./src/plot as plots
 import ./src/strip as strips
 import ./src/tissue { Tissue }
 
@@ -26,6 +27,7 @@ pub type Rate = pacing.Rate
 pub type Response = pacing.Response
 pub type Settings = pacing.Settings
 
+pub type Extent = plots.Extent
 pub type Frame = frames.Frame
 pub type Lamp = frames.Lamp
 pub type Mark = strips.Mark
@@ -161,6 +163,12 @@ pub fn Heart.advance(edit self, ms: Size) -> Strip {
   var strip = Strip { first_ms: @now_ms + 1 }
   for _ in 0..ms { @tick(edit strip) }
   strip
+}
+
+// Draws a strip as text: `rows` rows for its line, and then as many as its labels need. A label
+// starts under the moment that it marks, unless that would take it past the right edge.
+pub fn plot(strip: Strip, columns: Extent = 78, rows: Extent = 8) -> List<Text> {
+  plots.plot(strip, columns, rows)
 }
 
 fn Heart.tick(edit self, edit strip: Strip) {
