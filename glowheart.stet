@@ -32,6 +32,7 @@ pub type Frame = frames.Frame
 pub type Lamp = frames.Lamp
 pub type Mark = strips.Mark
 pub type Note = strips.Note
+pub type Source = strips.Source
 pub type Squeeze = muscle.Squeeze
 pub type Strip = strips.Strip
 

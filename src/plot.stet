@@ -1,5 +1,5 @@
 // Draws a strip as text. The line is made of Braille characters, which have 2 by 4 dots each.
-import ./strip { Strip }
+import ./strip { Source, Strip }
 
 // The scale always covers these levels, so that strips can be compared, and grows to fit others.
 const usual_lowest = -400
@@ -11,7 +11,8 @@ const dot_bits: [[u8; 2]; 4] = [[0x01, 0x08], [0x02, 0x10], [0x04, 0x20], [0x40,
 pub type Extent = Int where it >= 1
 
 pub fn plot(strip: Strip, columns: Extent, rows: Extent) -> List<Text> {
-  line_rows(strip.levels, columns, rows) + label_rows(strip, columns)
+  line_rows(strip.levels, columns, rows)
+    + Source.all.flat_map(source => label_rows(strip, source, columns))
 }
 
 fn line_rows(levels: [i32], columns: Extent, rows: Extent) -> List<Text> {
@@ -42,9 +43,11 @@ fn braille(row: [u8]) -> Text {
   text
 }
 
-fn label_rows(strip: Strip, columns: Extent) -> List<Text> {
+// Each source has rows of its own, and usually needs only one.
+fn label_rows(strip: Strip, source: Source, columns: Extent) -> List<Text> {
   var rows = List<Text>()
   for mark in strip.marks {
+    if mark.note.source != source { continue }
     offset = mark.at_ms - strip.first_ms
     if not (0 <= offset < strip.levels.size) { continue }  // A caller has marked some other time.
 

@@ -13,7 +13,7 @@ test "a spike of one millisecond shows, and so does every label" {
   ]
 
   expect plot(Strip { first_ms: 1, levels: spike_at(420, 1100), marks }, 8, 2)
-    == ["    ⡇   ", "⠒⠒⠒⠒⠓⠒⠒⠒", "AS  VP", "   block", "     off"]
+    == ["    ⡇   ", "⠒⠒⠒⠒⠓⠒⠒⠒", "AS", "    VP", "   block", "     off"]
 }
 
 test "any levels fit the plot" (levels: List<i32>, columns: u8, rows: u8) {

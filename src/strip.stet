@@ -1,19 +1,21 @@
 // The pulse strip: what happened in a stretch of time.
 
+pub type Source = atrium | ventricle | caller
+
 // A pulse is lost if the cell under its lead was busy, blocked or missing.
-pub table Note         | label: Str {
-  atrium_sensed        | "AS"
-  atrium_echo          | "AE"
-  atrium_paced         | "AP"
-  atrium_pulse_lost    | "AP?"
-  ventricle_sensed     | "VS"
-  ventricle_paced      | "VP"
-  ventricle_pulse_lost | "VP?"
-  touched              | "touch"
-  blocked              | "block"
-  unblocked            | "open"
-  pacer_on             | "on"
-  pacer_off            | "off"
+pub table Note         | label: Str | source: Source {
+  atrium_sensed        | "AS"       | :atrium
+  atrium_echo          | "AE"       | :atrium
+  atrium_paced         | "AP"       | :atrium
+  atrium_pulse_lost    | "AP?"      | :atrium
+  ventricle_sensed     | "VS"       | :ventricle
+  ventricle_paced      | "VP"       | :ventricle
+  ventricle_pulse_lost | "VP?"      | :ventricle
+  touched              | "touch"    | :caller
+  blocked              | "block"    | :caller
+  unblocked            | "open"     | :caller
+  pacer_on             | "on"       | :caller
+  pacer_off            | "off"      | :caller
 }
 
 pub data Mark { at_ms: Int, note: Note }
