@@ -1,0 +1,77 @@
+// A tour of the sample heart, played in a color terminal of at least 100 by 24 characters. With
+// --strips, it just prints each scene's pulse strip.
+import clock { Timer }
+import glowheart { Heart, plot }
+import ../sample
+import ./screen
+
+const scene_ms = 6000
+const frame_ms = 10
+const shown_ms = 3000
+
+// At full speed, a wave crosses the heart too quickly to follow.
+const slowdown = 2
+
+table Scene  | caption: Str {
+  healthy    | "A healthy heart. Each wave starts at the top left, and pauses in the middle."
+  one_branch | "The left branch is blocked, so the wave has to go the long way round."
+  full_block | "The AV node is blocked. The ventricles are left to their own slow beat."
+  paced      | "The pacer is on. It hears the atrium (AS) and paces the ventricle (VP)."
+  racing     | "The atrium races at 130 a minute, but the pacer never goes above 120."
+  silent     | "The sinus node stops, so the pacer supplies both beats (AP and VP)."
+  recovered  | "The heart recovers. Once it beats in time, the pacer only listens (AS and VS)."
+}
+
+fn begin(scene: Scene, edit heart: Heart) {
+  match scene {
+    :healthy => {}
+    :one_branch => heart.block(sample.left_bundle)
+    :full_block => {
+      heart.unblock(sample.left_bundle)
+      heart.block(sample.av_node)
+    }
+    :paced => heart.start_pacer(sample.leads)
+    :racing => heart.set_node(sample.sinus_node, 130)
+    :silent => heart.remove_node(sample.sinus_node)
+    :recovered => {
+      heart.unblock(sample.av_node)
+      heart.set_node(sample.sinus_node, 72)
+    }
+  }
+}
+
+fn print_strips() {
+  var heart = sample.heart()
+  for scene in Scene.all {
+    begin(scene, edit heart)
+    Console.print("{scene.caption}\n{plot(heart.advance(scene_ms), 96, 6).join("\n")}\n")
+  }
+}
+
+fn play() {
+  var heart = sample.heart(), strip = heart.advance(shown_ms), due = Clock.monotonic()
+  Console.print(screen.clear)
+  for scene in Scene.all {
+    begin(scene, edit heart)
+    for _ in 0..scene_ms / frame_ms {
+      strip.extend(heart.advance(frame_ms))
+      strip.keep_last(shown_ms)
+      Console.print(screen.page(heart, strip, scene.caption))
+      due += Duration.from_ms(frame_ms * slowdown)
+      if Timer.sleep(due - Clock.monotonic()) is not :woke { return }
+    }
+  }
+}
+
+fn main() -> u8 {
+  match Env.args() {
+    [] => play()
+    ["--strips"] => print_strips()
+    else => {
+      Log.line("usage: demo [--strips]")
+      return 2
+    }
+  }
+
+  0
+}

@@ -1,0 +1,73 @@
+// Draws the sample heart and its instruments with a terminal's escape codes.
+import glowheart { Chamber, Frame, Heart, Spot, Strip, plot }
+
+pub const clear = "\u{1b}[2J"
+const home = "\u{1b}[H"
+const plain = "\u{1b}[0m"
+const end_of_line = "\u{1b}[K"
+
+// The sample heart's atria are above this row.
+const ventricles_top = 13
+
+pub fn page(heart: Heart, strip: Strip, caption: Str) -> Text {
+  frame = heart.frame()
+  panel = instruments(heart, strip)
+  var text = "{home}{caption}{end_of_line}\n{end_of_line}\n"
+
+  // A character shows two lamps, one above the other.
+  for row in 0..frame.height / 2 {
+    for x in 0..frame.width {
+      upper = color(frame, squeezed(heart, Spot { x, y: 2 * row }))
+      lower = color(frame, squeezed(heart, Spot { x, y: 2 * row + 1 }))
+      text.add("\u{1b}[38;2;{upper};48;2;{lower}m▀")
+    }
+
+    text.add("{plain}  {panel.get(row) else ""}{end_of_line}\n")
+  }
+
+  text + "Half speed. For illustration only.{end_of_line}"
+}
+
+// Returns the spot to show here. A squeezed chamber is drawn in toward the middle.
+fn squeezed(heart: Heart, spot: Spot) -> Spot {
+  offset = spot.x - heart.width() / 2
+  chamber: Chamber = match (spot.y < ventricles_top, offset < 0) {
+    (true, true) => :right_atrium
+    (true, false) => :left_atrium
+    (false, true) => :right_ventricle
+    (false, false) => :left_ventricle
+  }
+
+  Spot { ..spot, x: spot.x + offset * heart.squeeze(chamber) / 5000 }
+}
+
+fn color(frame: Frame, spot: Spot) -> Text {
+  if not (0 <= spot.x < frame.width) { return "0;0;0" }
+  glow = Int(frame.brightness_at(spot))
+  match frame.lamp(spot) {
+    :unlit => "0;0;0"
+    :blocked => "60;130;255"
+    :ready => "85;12;28"
+    :resting => "{min(2 * glow, 255)};{min(2 * glow - 110, 255)};40"
+    :firing => "255;250;210"
+  }
+}
+
+fn instruments(heart: Heart, strip: Strip) -> List<Text> {
+  var rows =
+    Chamber.all.map(chamber => bar(chamber.name.replace("_", " "), heart.squeeze(chamber), 1000))
+  rows.push("")
+  if heart.pacer() is some(pacer) {
+    rows.push(bar("atrium's wait", pacer.atrium_wait, pacer.slowest_ms))
+    rows.push(bar("ventricle's wait", pacer.ventricle_wait, pacer.slowest_ms))
+  } else {
+    rows.append(["The pacer is off.", ""])
+  }
+
+  rows.push("")
+  rows + plot(strip, 50, 8)
+}
+
+fn bar(name: Str, value: Int, full: Int) -> Text {
+  "{name.pad_end(18)}{"█".repeat((32 * value).ceil_div(full))}"
+}
