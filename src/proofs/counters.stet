@@ -41,11 +41,6 @@ spec fn are_ready(words: Words, stimulated: u64, ready: u64) -> Bool {
   }
 }
 
-proof fn only_zero_is_ready(words: Words, stimulated: u64, ready: u64) {
-  require ready == stimulated & ~any_bit(words, 0, 9)
-  claim are_ready(words, stimulated, ready) by bits
-}
-
 spec fn is_loaded(before: Words, after: Words, values: Words, cells: u64) -> Bool {
   every x in 0..64 {
     if not has_bit(cells, x) {
