@@ -1,5 +1,4 @@
 // The rules in NOTES.md, checked from outside while visitors press every button at random.
-import arrays
 import glowheart { Cell, Heart, Leads, Note, Settings, Spot, Strip, spots_of }
 import random
 
@@ -103,6 +102,10 @@ fn History.expected(edit self, now: Int, hears_atrium: Bool, hears_ventricle: Bo
   labels
 }
 
+fn starts_firing(before: Heart, after: Heart, spot: Spot) -> Bool {
+  before.phase(spot) is not some(:firing(_)) and after.phase(spot) is some(:firing(_))
+}
+
 test "the strip marks each beat and pulse just when a plain model of the pacer does" (seed: u32) {
   var rng = random.new(seed), heart = any_heart(edit rng), history = History {}
   for now in 1..=1000 {
@@ -112,9 +115,8 @@ test "the strip marks each beat and pulse just when a plain model of the pacer d
     var unpaced = copy heart
     unpaced.stop_pacer()
     _ = unpaced.advance(1)
-    [atrium, ventricle] = arrays.map([leads.atrium, leads.ventricle], spot => {
-      unpaced.phase(spot) is some(:firing(_)) and heart.phase(spot) is not some(:firing(_))
-    })
+    atrium = starts_firing(heart, unpaced, leads.atrium)
+    ventricle = starts_firing(heart, unpaced, leads.ventricle)
 
     marks = heart.advance(1).marks.filter(mark => mark.note.source != :caller)
     expect marks.map(mark => mark.note.label.trim_suffix("?")).join("")
