@@ -1,3 +1,6 @@
+import random
+import ./plain_pacer { PlainPacer, any_settings }
+
 // Lists what a pacer does up to a time, given the times of the heart's own beats.
 fn story(settings: Settings, atrium: [Int], ventricle: [Int], until: Int) -> Text {
   var pacer = Pacer.new(settings), events = List<Text>()
@@ -42,6 +45,34 @@ test "an echo isn't followed" {
 test "the atrium's pulse is held back if it would come too soon after an echo" {
   expect story(Settings { max_rate: 100 }, [280], [], 1000)
     == "A echo 280, A paced 880, V paced 1000"
+}
+
+test "the atrium gets one pulse a heartbeat, even if the AV delay has room for more" {
+  expect story(Settings { max_rate: 300, av_delay_ms: 500 }, [], [], 2000)
+    == "A paced 500, V paced 1000, A paced 1500, V paced 2000"
+}
+
+test "the ventricle is paced just as the AV delay runs out, however long that is" {
+  av_delay_ms = each(1, 159, 161, 250, 699)
+  expect story(Settings { max_rate: 300, av_delay_ms }, [300], [], 300 + av_delay_ms)
+    == "A sensed 300, V paced {300 + av_delay_ms}"
+}
+
+test "a pacer agrees with a plain model, whatever its settings" (seed: u32) {
+  var rng = random.new(seed)
+
+  // Long beats are like a real heart's, and short ones have many ties.
+  for lowest_rate in [25, 200, 1500, 7000] {
+    settings = any_settings(edit rng, lowest_rate)
+    var pacer = Pacer.new(settings), model = PlainPacer { settings }
+    beat_ms = plain_pacer.beat_ms(settings.base_rate)
+    atrium_gap = 1 + rng.below(3 * beat_ms)
+    ventricle_gap = 1 + rng.below(6 * beat_ms)
+    for _ in 0..max(4 * beat_ms, 500) {
+      heard = Heard { atrium: rng.below(atrium_gap) == 0, ventricle: rng.below(ventricle_gap) == 0 }
+      expect pacer.tick(heard) == model.tick(heard)
+    }
+  }
 }
 
 test "settings that contradict each other are refused" {

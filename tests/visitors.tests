@@ -1,6 +1,7 @@
 // The rules in NOTES.md, checked from outside while visitors press every button at random.
-import glowheart { Cell, Heart, Leads, Note, Settings, Spot, Strip, spots_of }
+import glowheart { Cell, Event, Heard, Heart, Leads, Note, Settings, Spot, Strip, spots_of }
 import random
+import ../src/plain_pacer { PlainPacer }
 
 const square = spots_of("###\n###\n###", '#')
 const leads = Leads { atrium: Spot { x: 0, y: 0 }, ventricle: Spot { x: 2, y: 2 } }
@@ -69,37 +70,13 @@ test "pulses keep to the maximum rate, even as the pacer is switched off and on"
   }
 }
 
-// A slow model of the pacer, which looks back over the beats so far where the real one counts down.
-data History { atrium: List<Int> = [0], ventricle: List<Int> = [0], followed: List<Int> = [] }
-
-const slowest_ms = 60
-const fastest_ms = 36
-
-fn History.expected(edit self, now: Int, hears_atrium: Bool, hears_ventricle: Bool) -> Text {
-  last_atrium = @atrium[@atrium.size - 1]
-  last_ventricle = @ventricle[@ventricle.size - 1]
-  first_followed = @followed.first_where(time => time > last_ventricle)
-  atrium_due = max(last_ventricle + slowest_ms - settings.av_delay_ms, last_atrium + fastest_ms)
-  var ventricle_due = last_ventricle + slowest_ms, labels = ""
-  if first_followed is some(time) {
-    ventricle_due =
-      min(ventricle_due, max(time + settings.av_delay_ms, last_ventricle + fastest_ms))
+fn label(lead: Str, event: Event?) -> Text {
+  match event {
+    none => ""
+    some(:sensed) => "{lead}S"
+    some(:echo) => "{lead}E"
+    some(:paced) => "{lead}P"
   }
-
-  if hears_atrium {
-    labels = if now - last_ventricle <= settings.echo_ms { "AE" } else { "AS" }
-  } else if now == atrium_due and first_followed is none and not hears_ventricle {
-    labels = "AP"
-  }
-
-  if labels != "" { @atrium.push(now) }
-  if labels == "AS" { @followed.push(now) }
-  if hears_ventricle or now == ventricle_due {
-    @ventricle.push(now)
-    labels.add(if hears_ventricle { "VS" } else { "VP" })
-  }
-
-  labels
 }
 
 fn starts_firing(before: Heart, after: Heart, spot: Spot) -> Bool {
@@ -107,8 +84,8 @@ fn starts_firing(before: Heart, after: Heart, spot: Spot) -> Bool {
 }
 
 test "the strip marks each beat and pulse just when a plain model of the pacer does" (seed: u32) {
-  var rng = random.new(seed), heart = any_heart(edit rng), history = History {}
-  for now in 1..=1000 {
+  var rng = random.new(seed), heart = any_heart(edit rng), model = PlainPacer { settings }
+  for _ in 0..1000 {
     if rng.below(15) == 0 { meddle(edit heart, edit rng) }
 
     // What the leads should hear is what a copy of the heart does with no pacer.
@@ -119,7 +96,8 @@ test "the strip marks each beat and pulse just when a plain model of the pacer d
     ventricle = starts_firing(heart, unpaced, leads.ventricle)
 
     marks = heart.advance(1).marks.filter(mark => mark.note.source != :caller)
+    response = model.tick(Heard { atrium, ventricle })
     expect marks.map(mark => mark.note.label.trim_suffix("?")).join("")
-      == history.expected(now, atrium, ventricle)
+      == label("A", response.atrium) + label("V", response.ventricle)
   }
 }

@@ -1,0 +1,79 @@
+// A slow model of the pacer, for other tests to compare with. It looks back over the beats so far,
+// where the real one counts down.
+import random
+import ./pacer { Event, Heard, Response, Settings }
+
+// Time 0 is when it was switched on, which counts as a beat on both leads.
+pub data PlainPacer {
+  settings: Settings,
+  now: Int = 0,
+  atrium: List<Beat> = [Beat { at: 0, event: :sensed }],
+  ventricle: List<Beat> = [Beat { at: 0, event: :sensed }],
+}
+
+pub data Beat { at: Int, event: Event }
+
+pub fn beat_ms(rate: Int) -> Int { (60_000 + rate - 1) / rate }
+
+pub fn PlainPacer.tick(edit self, heard: Heard) -> Response {
+  @now += 1
+  response = Response { atrium: @atrium_event(heard), ventricle: @ventricle_event(heard) }
+  if response.atrium is some(event) { @atrium.push(Beat { at: @now, event }) }
+  if response.ventricle is some(event) { @ventricle.push(Beat { at: @now, event }) }
+  response
+}
+
+fn PlainPacer.atrium_event(self, heard: Heard) -> Event? {
+  start = latest(@ventricle)
+  if heard.atrium {
+    return if @now - start <= @settings.echo_ms { :echo } else { :sensed }
+  }
+
+  has_beaten = @atrium.any(beat => beat.at > start and beat.event != :echo)
+  has_waited = @now - start >= beat_ms(@settings.base_rate) - @settings.av_delay_ms
+  if has_waited and not has_beaten and not heard.ventricle and @is_slow_enough(@atrium) {
+    return :paced
+  }
+
+  none
+}
+
+fn PlainPacer.ventricle_event(self, heard: Heard) -> Event? {
+  if heard.ventricle { return :sensed }
+
+  start = latest(@ventricle)
+  has_paused = @now - start >= beat_ms(@settings.base_rate)
+  is_behind = @atrium.any(beat => {
+    beat.at > start and beat.event == :sensed and @now - beat.at >= @settings.av_delay_ms
+  })
+
+  if (has_paused or is_behind) and @is_slow_enough(@ventricle) { :paced } else { none }
+}
+
+fn PlainPacer.is_slow_enough(self, beats: [Beat]) -> Bool {
+  (@now - latest(beats)) * @settings.max_rate >= 60_000
+}
+
+fn latest(beats: [Beat]) -> Int { beats[beats.size - 1].at }
+
+// Returns settings that a pacer accepts, with a base rate of at least `lowest_rate`.
+pub fn any_settings(edit rng: random.Rng, lowest_rate: Int) -> Settings {
+  base_rate = between(edit rng, lowest_rate, 4 * lowest_rate)
+  slowest_ms = beat_ms(base_rate)
+  av_delay_ms = between(edit rng, 1, slowest_ms - 1)
+  Settings {
+    base_rate,
+    max_rate: between(edit rng, base_rate + 1, min(6 * base_rate, 60_000)),
+    av_delay_ms,
+    echo_ms: between(edit rng, 0, slowest_ms - av_delay_ms - 1),
+  }
+}
+
+// Favors both ends.
+fn between(edit rng: random.Rng, low: Int, high: Int) -> Int {
+  match rng.below(8) {
+    0 => low
+    1 => high
+    else => low + rng.below(high - low + 1)
+  }
+}
