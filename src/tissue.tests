@@ -28,6 +28,52 @@ test "a wave reaches each cell once, after as many steps as it is away" {
   }
 }
 
+// A grid of this size has a tile with neighbors on all sides.
+const wide = 3 * columns
+const tall = 3 * lines
+
+// Returns the spots that fired in the current millisecond.
+fn fired(tissue: Tissue) -> List<Spot> {
+  List
+    .filled_by(tissue.width * tissue.height, i => Spot { x: i % tissue.width, y: i / tissue.width })
+    .filter(spot => tissue.has_just_fired(spot))
+}
+
+test "a pulse reaches just the cells beside it, from every corner of every tile" {
+  (width, height) = each((wide, tall), (wide + 1, tall - 1), (columns, tall), (4 * columns, 1))
+  var tissue = sheet(width, height, Cell { delay_ms: 1, rest_ms: 3 })
+  for y in 0..height {
+    for x in 0..width {
+      if x % columns is 1..=62 or y % lines is 1..=6 { continue }
+      var wave = copy tissue
+      expect wave.stimulate(Spot { x, y })
+      wave.step()
+      beside = [(0, -1), (-1, 0), (1, 0), (0, 1)].map(((dx, dy)) => Spot { x: x + dx, y: y + dy })
+      expect fired(wave) == beside.filter(spot => tissue.has(spot))
+    }
+  }
+}
+
+test "a wall of gaps or blocks holds a wave back, on either side of a seam" {
+  var tissue = sheet(wide, lines + 1, Cell { delay_ms: 1, rest_ms: 511 })
+  wall = each(63, 64, 127, 128)
+  is_gap = each(true, false)
+  for y in 0..tissue.height {
+    spot = Spot { x: wall, y }
+    if is_gap { tissue.draw(spot, none) } else { tissue.set_blocked(spot, true) }
+  }
+
+  start = Spot { x: each(0, wide - 1), y: 0 }
+  expect tissue.stimulate(start)
+  for _ in 0..wide + tall { tissue.step() }
+  for y in 0..tissue.height {
+    for x in 0..wide {
+      if x == wall { continue }
+      expect (tissue.phase(Spot { x, y }) == :ready) == ((x < wall) != (start.x < wall))
+    }
+  }
+}
+
 test "a blocked cell stops the wave, even if it had already fired" {
   var tissue = sheet(3, 1, Cell { delay_ms: 2, rest_ms: 9 })
   _ = tissue.stimulate(Spot { x: 0, y: 0 })
@@ -67,12 +113,12 @@ fn any_cell(edit rng: random.Rng) -> Cell {
 
 test "the tissue agrees with a plain model while it's redrawn and blocked" (seed: u32) {
   var rng = random.new(seed)
-  var tissue = Tissue.new(128, 16), model = PlainTissue {}
+  var tissue = Tissue.new(wide, tall), model = PlainTissue {}
 
   // The cells are on both sides of the seams between tiles, and along the edges.
   var spots = List<Spot>()
-  for y in [0, 1, 6, 7, 8, 9, 15] {
-    for x in [0, 1, 62, 63, 64, 65, 127] { spots.push(Spot { x, y }) }
+  for y in [0, 1, 6, 7, 8, 9, 15, 16, 23] {
+    for x in [0, 1, 62, 63, 64, 65, 127, 128, 191] { spots.push(Spot { x, y }) }
   }
 
   for spot in spots {
