@@ -113,6 +113,29 @@ test "a pulse into a cell that can't fire is marked as lost" {
   expect story(heart.advance(1000)) == "on 1, block 1, AP? 840, VP? 1000"
 }
 
+test "a pulse into a resting cell is marked as lost, and doesn't disturb its rest" {
+  var heart = strand()
+  heart.draw([left_end, right_end], Cell { delay_ms: 1, rest_ms: 511 })
+  heart.erase([middle])
+  heart.touch(left_end)
+  heart.touch(right_end)
+  _ = heart.advance(10)
+  heart.start_pacer(ends, Settings { base_rate: 150, max_rate: 300, av_delay_ms: 100, echo_ms: 0 })
+  expect story(heart.advance(400)) == "on 11, AP? 310, VP? 410"
+  expect heart.phase(left_end) == :resting(103) and heart.phase(right_end) == :resting(103)
+  expect story(heart.advance(400)) == "AP 710, VP 810"
+}
+
+test "starting a pacer over a running one takes the new settings and leads, and waits afresh" {
+  var heart = strand()
+  heart.erase([middle])
+  heart.start_pacer(ends)
+  _ = heart.advance(800)
+  heart.start_pacer(Leads { atrium: middle, ventricle: left_end }, Settings { base_rate: 100 })
+  expect story(heart.advance(600)) == "on 801, AP? 1300, VP 1400"
+  expect heart.phase(left_end) == :firing(1) and heart.phase(right_end) == :ready
+}
+
 test "a paced beat restarts the node under the lead" {
   var heart = strand()
   heart.set_node(left_end, 60)

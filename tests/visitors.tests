@@ -70,6 +70,18 @@ test "pulses keep to the maximum rate, even as the pacer is switched off and on"
   }
 }
 
+test "the show is the same however the time between visitors is cut into calls" (seed: u32) {
+  var rng = random.new(seed), heart = any_heart(edit rng)
+  for _ in 0..30 {
+    meddle(edit heart, edit rng)
+    var pieces = copy heart
+    var strip = pieces.advance(0)
+    for _ in 0..3 { strip.extend(pieces.advance(rng.below(15))) }
+    expect strip == heart.advance(strip.levels.size)
+    expect pieces == heart
+  }
+}
+
 fn label(lead: Str, event: Event?) -> Text {
   match event {
     none => ""

@@ -1,0 +1,152 @@
+// A whole Heart against a slow model of it, while every call is made at random.
+import glowheart { Cell, Chamber, Heard, Heart, Leads, Mark, Note, Spot, spots_of }
+import random
+import ../src/plain { PlainTissue }
+import ../src/plain_pacer { PlainPacer, any_settings, beat_ms }
+
+data PlainHeart {
+  tissue: PlainTissue = PlainTissue {},
+  nodes: Map<Spot, PlainNode> = Map(),
+  implant: (PlainPacer, Leads)? = none,
+  touched: List<Spot> = [],
+  notes: List<Note> = [],
+}
+
+data PlainNode { rate: Int, due_at: Int }
+
+fn PlainHeart.tick(edit self) -> List<Mark> {
+  @tissue.step()
+  now = @tissue.now
+  for spot in replace(edit @touched, []) { _ = @tissue.stimulate(spot) }
+  for spot, node in @nodes {
+    if node.due_at == now { _ = @tissue.stimulate(spot) }
+  }
+
+  var notes = replace(edit @notes, [])
+  if edit @implant is some(implant) { notes.append(pace(edit implant.0, implant.1, edit @tissue)) }
+
+  for spot, edit node in @nodes {
+    if node.due_at == now or @tissue.has_just_fired(spot) { node.due_at = now + beat_ms(node.rate) }
+  }
+
+  notes.map(note => Mark { at_ms: now, note })
+}
+
+fn pace(edit pacer: PlainPacer, leads: Leads, edit tissue: PlainTissue) -> List<Note> {
+  response = pacer.tick(Heard {
+    atrium: tissue.has_just_fired(leads.atrium),
+    ventricle: tissue.has_just_fired(leads.ventricle),
+  })
+
+  var notes = List<Note>()
+  if response.atrium == :sensed { notes.push(:atrium_sensed) }
+  if response.atrium == :echo { notes.push(:atrium_echo) }
+  if response.atrium == :paced {
+    notes.push(if tissue.stimulate(leads.atrium) { :atrium_paced } else { :atrium_pulse_lost })
+  }
+
+  if response.ventricle == :sensed { notes.push(:ventricle_sensed) }
+  if response.ventricle == :paced {
+    has_fired = tissue.stimulate(leads.ventricle)
+    notes.push(if has_fired { :ventricle_paced } else { :ventricle_pulse_lost })
+  }
+
+  notes
+}
+
+// These lie across the corner where four tiles meet.
+const square = spots_of("###\n###\n###", '#').map(spot => Spot { x: spot.x + 62, y: spot.y + 7 })
+
+fn any_spot(edit rng: random.Rng) -> Spot { square[rng.below(square.size)] }
+
+fn any_cell(edit rng: random.Rng) -> Cell {
+  longest_rest = if rng.below(4) == 0 { 150 } else { 25 }
+  chamber: Chamber? = Chamber.all.get(rng.below(5))
+  Cell { delay_ms: 1 + rng.below(6), rest_ms: 1 + rng.below(longest_rest), chamber }
+}
+
+// Makes one call on both.
+fn meddle(edit heart: Heart, edit model: PlainHeart, edit rng: random.Rng) {
+  spot = any_spot(edit rng)
+  spots = List.filled_by(rng.below(3), _ => any_spot(edit rng))
+  match rng.below(16) {
+    0 => {
+      heart.block(spots)
+      for blocked in spots { model.tissue.set_blocked(blocked, true) }
+      model.notes.push(:blocked)
+    }
+    1 | 2 => {
+      heart.unblock(spots)
+      for opened in spots { model.tissue.set_blocked(opened, false) }
+      model.notes.push(:unblocked)
+    }
+    3 => {
+      heart.erase(spots)
+      for erased in spots { model.tissue.draw(erased, none) }
+    }
+    4..=6 => {
+      cell = any_cell(edit rng)
+      heart.draw(spots, cell)
+      for drawn in spots { model.tissue.draw(drawn, cell) }
+    }
+    7 | 8 => {
+      heart.touch(spot)
+      model.touched.push(spot)
+      model.notes.push(:touched)
+    }
+    9 => {
+      rate = 500 + rng.below(3000)
+      heart.set_node(spot, rate)
+      due_at = model.tissue.now + beat_ms(rate)
+      model.nodes[spot] = PlainNode {
+        rate,
+        due_at: min(due_at, model.nodes.get(spot)?.due_at else due_at),
+      }
+    }
+    10..=12 => {
+      heart.remove_node(spot)
+      _ = model.nodes.swap_remove(spot)
+    }
+    13 => {
+      heart.stop_pacer()
+      if model.implant.take() is not none { model.notes.push(:pacer_off) }
+    }
+    else => {
+      leads = Leads { atrium: spot, ventricle: any_spot(edit rng) }
+      settings = any_settings(edit rng, 1000)
+      if leads.atrium == leads.ventricle {
+        expect heart.start_pacer(leads, settings) fails glowheart.LeadsTogether {}
+        return
+      }
+
+      heart.start_pacer(leads, settings)
+      model.implant = (PlainPacer { settings }, leads)
+      model.notes.push(:pacer_on)
+    }
+  }
+}
+
+test "a heart's marks, cells and lamps agree with a plain model" (seed: u32) {
+  var rng = random.new(seed), heart = Heart.new(65, 10), model = PlainHeart {}
+  for spot in square {
+    cell = any_cell(edit rng)
+    heart.draw([spot], cell)
+    model.tissue.draw(spot, cell)
+  }
+
+  for _ in 0..120 {
+    meddle(edit heart, edit model, edit rng)
+    ms = rng.below(25)
+    var marks = List<Mark>()
+    for _ in 0..ms { marks.append(model.tick()) }
+    expect heart.advance(ms).marks == marks
+    expect heart.now_ms == model.tissue.now
+    expect heart.pacer()?.settings == model.implant.map(implant => implant.0.settings)
+
+    frame = heart.frame()
+    for spot in square {
+      expect heart.phase(spot) == model.tissue.phase(spot)
+      expect Int(frame.brightness_at(spot)) == model.tissue.brightness(spot)
+    }
+  }
+}
