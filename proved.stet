@@ -34,7 +34,7 @@ pub fn reports_what_it_hears(settings: Settings, heard: [Heard]) -> List<Respons
 // A pulse never follows a beat on the same lead, sensed or paced, faster than the maximum rate.
 pub fn keeps_to_max_rate(settings: Settings, heard: [Heard]) -> List<Response> {
   claim if succeeds {
-    every now in 0..result.size {
+    result.size == heard.size and every now in 0..result.size {
       every before in -1..now {
         (if result[now].atrium == :paced and atrium_beat(result, before) {
           now - before >= beat_ms(settings.max_rate)
@@ -66,7 +66,7 @@ pub fn keeps_to_max_rate(settings: Settings, heard: [Heard]) -> List<Response> {
 // The ventricle never goes longer than one beat at the base rate without a beat or a pulse.
 pub fn leaves_no_pause(settings: Settings, heard: [Heard]) -> List<Response> {
   claim if succeeds {
-    every now in 0..result.size {
+    result.size == heard.size and every now in 0..result.size {
       any then in -1..now + 1 {
         ventricle_beat(result, then) and now - then < beat_ms(settings.base_rate)
       }
@@ -91,7 +91,7 @@ pub fn leaves_no_pause(settings: Settings, heard: [Heard]) -> List<Response> {
 // but an echo was heard in it.
 pub fn waits_for_atrium(settings: Settings, heard: [Heard]) -> List<Response> {
   claim if succeeds {
-    every now in 0..result.size {
+    result.size == heard.size and every now in 0..result.size {
       if result[now].atrium == :paced {
         any start in -1..now {
           ventricle_beat(result, start)
@@ -127,7 +127,7 @@ pub fn waits_for_atrium(settings: Settings, heard: [Heard]) -> List<Response> {
 // least the AV delay since a beat was sensed in the atrium.
 pub fn waits_for_ventricle(settings: Settings, heard: [Heard]) -> List<Response> {
   claim if succeeds {
-    every now in 0..result.size {
+    result.size == heard.size and every now in 0..result.size {
       if result[now].ventricle == :paced {
         not heard[now].ventricle and any start in -1..now {
           is_quiet(result, heard, start, now)
@@ -157,6 +157,149 @@ pub fn waits_for_ventricle(settings: Settings, heard: [Heard]) -> List<Response>
     } else {
       start
     }
+  }
+
+  run
+}
+
+// The atrium gets at most one pulse a heartbeat. Once it has been sensed or paced, it isn't paced
+// again until the ventricle has beaten.
+pub fn paces_atrium_once(settings: Settings, heard: [Heard]) -> List<Response> {
+  claim if succeeds {
+    result.size == heard.size and every now in 0..result.size {
+      every before in 0..now {
+        if result[now].atrium == :paced and result[before].atrium is some(:sensed | :paced) {
+          any then in before..now { ventricle_beat(result, then) }
+        }
+      }
+    }
+  }
+
+  var pacer = Pacer.new(settings), run = List<Response>()
+  spec var last = -1
+  for now, input in heard {
+    invariant run.size == now and pacer.settings == settings
+    invariant -1 <= last < now and ventricle_beat(run, last)
+    invariant pacer.atrium_wait > pacer.echo_left or pacer.echo_left == 0
+    invariant every time in last + 1..now {
+      if run[time].atrium is some(:sensed | :paced) {
+        pacer.atrium_wait == 0 and pacer.echo_left == 0
+      }
+    }
+
+    run.push(pacer.tick(input))
+    spec last = if run[now].ventricle is not none { now } else { last }
+  }
+
+  run
+}
+
+// The ventricle's pulse isn't late. Once the AV delay has passed since a beat was sensed in the
+// atrium, the ventricle has beaten, unless a pulse would still be over the maximum rate.
+pub fn follows_atrium(settings: Settings, heard: [Heard]) -> List<Response> {
+  claim if succeeds {
+    result.size == heard.size and every now in 0..result.size {
+      every start in 0..now {
+        if result[start].atrium == :sensed and now - start >= settings.av_delay_ms {
+          any then in -1..now + 1 {
+            ventricle_beat(result, then)
+              and (then >= start or now - then < beat_ms(settings.max_rate))
+          }
+        }
+      }
+    }
+  }
+
+  var pacer = Pacer.new(settings), run = List<Response>()
+  spec var last = -1
+  for now, input in heard {
+    invariant run.size == now and pacer.settings == settings
+    invariant -1 <= last < now and ventricle_beat(run, last)
+    invariant pacer.ventricle_hold == max(0, last + pacer.fastest_ms - (now - 1))
+    invariant every start in last + 1..now {
+      if run[start].atrium == :sensed {
+        now - 1 + pacer.ventricle_wait <= max(start + settings.av_delay_ms, last + pacer.fastest_ms)
+      }
+    }
+
+    run.push(pacer.tick(input))
+    spec last = if run[now].ventricle is not none { now } else { last }
+  }
+
+  run
+}
+
+// The atrium's pulse isn't late either. Once its wait has run out, it has been sensed or paced,
+// unless the ventricle has just been heard or a pulse would still be over the maximum rate.
+pub fn supplies_atrium(settings: Settings, heard: [Heard]) -> List<Response> {
+  claim if succeeds {
+    result.size == heard.size and every now in 0..result.size {
+      every start in -1..now {
+        if ventricle_beat(result, start)
+            and is_quiet(result, heard, start, now)
+            and not heard[now].ventricle
+            and now - start >= beat_ms(settings.base_rate) - settings.av_delay_ms {
+          any then in -1..now + 1 {
+            atrium_beat(result, then)
+              and ((then > start and result[then].atrium != :echo)
+                or now - then < beat_ms(settings.max_rate))
+          }
+        }
+      }
+    }
+  }
+
+  var pacer = Pacer.new(settings), run = List<Response>()
+  spec var last = -1, last_atrium = -1
+  for now, input in heard {
+    invariant run.size == now and pacer.settings == settings
+    invariant -1 <= last < now and ventricle_beat(run, last) and is_quiet(run, heard, last, now)
+    invariant -1 <= last_atrium < now and atrium_beat(run, last_atrium)
+    invariant pacer.atrium_hold == max(0, last_atrium + pacer.fastest_ms - (now - 1))
+    invariant if pacer.atrium_wait == 0 {
+      last_atrium > last and run[last_atrium].atrium != :echo and pacer.echo_left == 0
+    } else {
+      now - 1 + pacer.atrium_wait
+        <= max(last + pacer.slowest_ms - settings.av_delay_ms, last_atrium + pacer.fastest_ms)
+    }
+
+    invariant pacer.atrium_wait > pacer.echo_left or pacer.echo_left == 0
+
+    run.push(pacer.tick(input))
+    spec last = if run[now].ventricle is not none { now } else { last }
+    spec last_atrium = if run[now].atrium is not none { now } else { last_atrium }
+  }
+
+  run
+}
+
+// A beat is taken for an echo just when it's in the atrium, within `echo_ms` of the ventricle's.
+pub fn tells_echoes_apart(settings: Settings, heard: [Heard]) -> List<Response> {
+  claim if succeeds {
+    result.size == heard.size and every now in 0..result.size {
+      result[now].ventricle != :echo
+        and (if result[now].atrium == :echo {
+          any then in -1..now {
+            ventricle_beat(result, then) and now - then <= settings.echo_ms
+          }
+        })
+        and (if result[now].atrium == :sensed {
+          every then in -1..now {
+            not ventricle_beat(result, then) or now - then > settings.echo_ms
+          }
+        })
+    }
+  }
+
+  var pacer = Pacer.new(settings), run = List<Response>()
+  spec var last = -1
+  for now, input in heard {
+    invariant run.size == now and pacer.settings == settings
+    invariant -1 <= last < now and ventricle_beat(run, last) and is_quiet(run, heard, last, now)
+    invariant pacer.echo_left == max(0, last + settings.echo_ms - (now - 1))
+
+    run.push(pacer.tick(input))
+    spec last = if run[now].ventricle is not none { now } else { last }
   }
 
   run
