@@ -6,7 +6,7 @@
 part proofs/counters
 
 import ./cell { countdown_bits, delay_bits }
-import ./plane { Plane, blank, lines }
+import ./plane { Column, Line, Plane, blank, has, lines, set }
 
 pub type Countdowns = [Plane; countdown_bits]
 pub type Delays = [Plane; delay_bits]
@@ -17,6 +17,9 @@ pub data Counters { countdown: Countdowns = [blank; countdown_bits], firing: Pla
 // Returns the cells whose countdown is running.
 pub inline fn Counters.busy(self) -> Plane {
   claim every y in 0..lines { result[y] == any_bit(line(@countdown, y), 0, 9) }
+  claim every y in 0..lines {
+    every x in 0..64 { has_bit(result[y], x) == (@left(x, y) > 0) }
+  }
 
   var cells = @above_one()
   for y in 0..lines { cells[y] |= @countdown[0][y] }
@@ -99,7 +102,7 @@ pub inline fn Counters.start_rest(edit self, ended: Plane, rests: Countdowns) ->
       if not has_bit(result[y], x) {
         @left(x, y) == (old self).left(x, y)
       } else if (old self).left(x, y) == 0 {
-        @left(x, y) == value(line(rests, y), x)
+        @left(x, y) == number_at(rests, x, y)
       }
     }
   }
@@ -126,7 +129,7 @@ pub inline fn Counters.fire(edit self, stimulated: Plane, delays: Delays) -> Pla
   claim every y in 0..lines {
     every x in 0..64 {
       @left(x, y)
-        == if has_bit(result[y], x) { value(line(delays, y), x) } else { (old self).left(x, y) }
+        == if has_bit(result[y], x) { number_at(delays, x, y) } else { (old self).left(x, y) }
     }
   }
 
@@ -171,8 +174,55 @@ inline fn load<n>(edit countdown: Countdowns, values: [Plane; n], cells: Plane) 
   }
 }
 
+// Returns the number that some planes hold for one cell.
+pub inline fn load_number(planes: Countdowns, x: Column, y: Line) -> Int {
+  claim result == number_at(planes, x, y)
+
+  var number = 0
+  for b in 0..countdown_bits { number += Int(has(planes[b], x, y)) << b }
+  number
+}
+
+pub inline fn store_number<n>(edit planes: [Plane; n], x: Column, y: Line, number: Int) {
+  proved require n <= countdown_bits and 0 <= number < 1 << n
+  claim every v in 0..lines {
+    every u in 0..64 {
+      number_at(planes, u, v)
+        == if u == x and v == y { number } else { number_at(old planes, u, v) }
+    }
+  }
+
+  spec before = planes
+  for b in 0..n {
+    invariant every c in 0..n {
+      every v in 0..lines {
+        every u in 0..64 {
+          has_bit(planes[c][v], u)
+            == if c < b and u == x and v == y {
+              (number >> c) & 1 == 1
+            } else {
+              has_bit(before[c][v], u)
+            }
+        }
+      }
+    }
+
+    set(edit planes[b], x, y, (number >> b) & 1 == 1)
+  }
+
+  prove number_at(planes, x, y) == number by { bits_add_up(line(planes, y), x, number) }
+  prove every v in 0..lines {
+    every u in 0..64 {
+      u == x and v == y or number_at(planes, u, v) == number_at(before, u, v)
+    }
+  }
+}
+
 // The milliseconds that are left on a cell's countdown.
-spec fn Counters.left(self, x: Int, y: Int) -> Int { value(line(@countdown, y), x) }
+pub spec fn Counters.left(self, x: Int, y: Int) -> Int { number_at(@countdown, x, y) }
+
+// The number that some planes hold for one cell.
+pub spec fn number_at(planes: [Plane], x: Int, y: Int) -> Int { value(line(planes, y), x) }
 
 // The counters of 64 cells.
 type Words = [u64; 9]

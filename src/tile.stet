@@ -1,10 +1,11 @@
 // A patch of 64 by 8 cells: what's drawn there, and what it's doing.
 import ./cell { Cell, Chamber, Phase, countdown_bits, delay_bits }
-import ./counters { Countdowns, Counters, Delays }
+import ./counters { Countdowns, Counters, Delays, load_number, number_at, store_number }
 import ./frame
 import ./glow { Glow }
 import ./muscle { Tallies, chamber_count }
-import ./plane { Column, Line, Plane, blank, has, is_blank, lines, set }
+import ./plane { Column, Line, Plane, blank, columns, has, is_blank, lines, set }
+import ./state { State }
 
 pub type Tile {
   counters: Counters = Counters {},
@@ -16,13 +17,46 @@ pub type Tile {
   rests: Countdowns = [blank; countdown_bits],
   chambers: [Plane; chamber_count] = [blank; chamber_count],
 }
+  claim every y in 0..lines {
+    every x in 0..columns { @state(x, y).is_sound() }
+  }
 
-pub fn Tile.new() -> Tile { Tile {} }
+pub spec fn Tile.state(self, x: Int, y: Int) -> State {
+  if not (0 <= x < columns and 0 <= y < lines) { return State {} }
+  State {
+    is_drawn: has_bit(@drawn[y], x),
+    is_blocked: has_bit(@blocked[y], x),
+    delay_ms: number_at(@delays, x, y),
+    rest_ms: number_at(@rests, x, y),
+    left: @counters.left(x, y),
+    is_firing: has_bit(@counters.firing[y], x),
+    has_just_fired: has_bit(@fired[y], x),
+  }
+}
+
+pub fn Tile.new() -> Tile {
+  claim every y in 0..lines {
+    every x in 0..columns { result.state(x, y) == State {} }
+  }
+
+  Tile {}
+}
 
 // Leaves the countdown alone, so that drawing over a cell can't cut its rest short. For the same
 // reason, an erased cell keeps the length of the rest that it may be about to start.
 pub fn Tile.draw(edit self, x: Column, y: Line, drawn: Cell?, edit tallies: Tallies) {
-  is_busy = @left(x, y) > 0
+  claim every v in 0..lines {
+    every u in 0..columns {
+      @state(u, v)
+        == if u == x and v == y {
+          (old self).state(u, v).redrawn(drawn)
+        } else {
+          (old self).state(u, v)
+        }
+    }
+  }
+
+  is_busy = load_number(@counters.countdown, x, y) > 0
   for chamber in Chamber.all {
     is_member = drawn?.chamber == chamber
     change = Int(is_member) - Int(has(@chambers[Int(chamber)], x, y))
@@ -33,17 +67,30 @@ pub fn Tile.draw(edit self, x: Column, y: Line, drawn: Cell?, edit tallies: Tall
 
   set(edit @drawn, x, y, drawn is not none)
   cell = drawn else return
-  for b in 0..delay_bits { set(edit @delays[b], x, y, (cell.delay_ms >> b) & 1 == 1) }
-  for b in 0..countdown_bits { set(edit @rests[b], x, y, (cell.rest_ms >> b) & 1 == 1) }
+  store_number(edit @delays, x, y, cell.delay_ms)
+  store_number(edit @rests, x, y, cell.rest_ms)
 }
 
 pub fn Tile.set_blocked(edit self, x: Column, y: Line, is_blocked: Bool) {
+  claim every v in 0..lines {
+    every u in 0..columns {
+      @state(u, v)
+        == if u == x and v == y {
+          State { ..(old self).state(u, v), is_blocked }
+        } else {
+          (old self).state(u, v)
+        }
+    }
+  }
+
   set(edit @blocked, x, y, is_blocked)
 }
 
 pub fn Tile.phase(self, x: Column, y: Line) -> Phase? {
+  claim @state(x, y).is_shown_by(result)
+
   if not has(@drawn, x, y) { return none }
-  left = @left(x, y)
+  left = load_number(@counters.countdown, x, y)
   if left == 0 {
     :ready
   } else if has(@counters.firing, x, y) {
@@ -53,24 +100,58 @@ pub fn Tile.phase(self, x: Column, y: Line) -> Phase? {
   }
 }
 
-fn Tile.left(self, x: Column, y: Line) -> Int {
-  var left = 0
-  for b in 0..countdown_bits { left += Int(has(@counters.countdown[b], x, y)) << b }
-  left
+pub fn Tile.has_just_fired(self, x: Column, y: Line) -> Bool {
+  claim result == @state(x, y).has_just_fired
+
+  has(@fired, x, y)
 }
 
-pub fn Tile.has_just_fired(self, x: Column, y: Line) -> Bool { has(@fired, x, y) }
+// Says whether any countdown is running.
+pub inline fn Tile.is_busy(self) -> Bool {
+  claim if not result { @is_idle() }
 
-// Starts a new millisecond. Returns the cells whose countdown ended, and whether any was running.
-pub inline fn Tile.count_down(edit self) -> (Plane, Bool) {
-  was_busy = not is_blank(@counters.busy())
+  not is_blank(@counters.busy())
+}
+
+pub spec fn Tile.is_idle(self) -> Bool {
+  every y in 0..lines {
+    every x in 0..columns { @state(x, y).left == 0 }
+  }
+}
+
+// Starts a new millisecond, and returns the cells that pass their pulse on in it.
+pub inline fn Tile.age(edit self, edit tallies: Tallies) -> Plane {
+  claim every y in 0..lines {
+    every x in 0..columns { @state(x, y) == (old self).state(x, y).aged() }
+  }
+
+  claim every y in 0..lines {
+    every x in 0..columns { has_bit(result[y], x) == (old self).state(x, y).passes() }
+  }
+
+  spec before = self
   @fired = blank
-  (@counters.count_down(), was_busy)
-}
+  ended = @counters.count_down()
+  if is_blank(ended) { return blank }
 
-// Starts the rest of the cells that have finished firing, and returns those that pass the pulse on.
-pub inline fn Tile.start_rest(edit self, ended: Plane, edit tallies: Tallies) -> Plane {
   finished = @counters.start_rest(ended, @rests)
+  prove every y in 0..lines {
+    every x in 0..columns {
+      has_bit(finished[y], x) == (before.state(x, y).is_firing and before.state(x, y).left == 1)
+    }
+  }
+
+  prove every y in 0..lines {
+    every x in 0..columns {
+      has_bit(@counters.firing[y], x)
+        == (before.state(x, y).is_firing and before.state(x, y).left != 1)
+    }
+  }
+
+  prove every y in 0..lines {
+    every x in 0..columns { @state(x, y) == before.state(x, y).aged() }
+  }
+
   var passing = blank, recovered = blank
   for y in 0..lines {
     passing[y] = finished[y] & @conducting(y)
@@ -87,6 +168,18 @@ pub inline fn Tile.start_rest(edit self, ended: Plane, edit tallies: Tallies) ->
 
 // Fires those of the stimulated cells that can fire, and returns them.
 pub inline fn Tile.fire(edit self, stimulated: Plane, edit tallies: Tallies) -> Plane {
+  claim every y in 0..lines {
+    every x in 0..columns {
+      @state(x, y) == (old self).state(x, y).stimulated_if(has_bit(stimulated[y], x))
+    }
+  }
+
+  claim every y in 0..lines {
+    every x in 0..columns {
+      has_bit(result[y], x) == (has_bit(stimulated[y], x) and (old self).state(x, y).can_fire())
+    }
+  }
+
   var reached = blank
   for y in 0..lines { reached[y] = stimulated[y] & @conducting(y) }
   fired = @counters.fire(reached, @delays)

@@ -101,11 +101,8 @@ pub simd fn Tissue.step(edit self) {
   var has_passed = false
   for index in 0..@tiles.size {
     if not @is_awake[index] { continue }
-    (ended, was_busy) = @tiles[index].count_down()
-    @is_awake[index] = was_busy
-    if plane.is_blank(ended) { continue }
-
-    passing = @tiles[index].start_rest(ended, edit @tallies)
+    @is_awake[index] = @tiles[index].is_busy()
+    passing = @tiles[index].age(edit @tallies)
     if plane.is_blank(passing) { continue }
     pass_on(edit @inboxes, @tiles_across, index, passing)
     has_passed = true

@@ -55,3 +55,9 @@ proof fn masking_loads(before: Words, after: Words, values: Words, cells: u64) {
   require every b in 0..9 { after[b] == before[b] | (values[b] & cells) }
   claim is_loaded(before, after, values, cells) by bits
 }
+
+proof fn bits_add_up(words: Words, x: Int, number: Int) {
+  require 0 <= x < 64 and 0 <= number < 512
+  require every b in 0..9 { has_bit(words[b], x) == ((number >> b) & 1 == 1) }
+  claim value(words, x) == number by bits
+}
