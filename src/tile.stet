@@ -22,6 +22,10 @@ pub type Tile {
   }
 
 pub spec fn Tile.state(self, x: Int, y: Int) -> State {
+  opaque
+
+  claim if not (0 <= x < columns and 0 <= y < lines) { result == State {} }
+
   if not (0 <= x < columns and 0 <= y < lines) { return State {} }
   State {
     is_drawn: has_bit(@drawn[y], x),
