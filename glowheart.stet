@@ -9,6 +9,7 @@ import ./src/frame as frames
 import ./src/muscle { Muscle }
 import ./src/pacer as pacing
 import ./src/plot as plots
+import ./src/state { State }
 import ./src/strip as strips
 import ./src/tissue { Tissue }
 
@@ -64,6 +65,18 @@ pub type Heart {
   // What the caller has done since the last millisecond, which is marked on the next.
   notes: List<Note> = [],
 }
+  // No call cuts a countdown short, so a resting cell can't fire until its countdown ends.
+  claim every method {
+    @now_ms >= old @now_ms and every spot: Spot {
+      (old self).state(spot).runs_down_to(@state(spot), @now_ms - old @now_ms)
+    }
+  }
+  // A call that fails has changed nothing.
+  claim every method {
+    if fails { identical(self, old self) }
+  }
+
+spec fn Heart.state(self, spot: Spot) -> State { @tissue.state(spot) }
 
 data Implant { pacer: Pacer, leads: Leads }
 
@@ -71,7 +84,12 @@ data Implant { pacer: Pacer, leads: Leads }
 data Node { spot: Spot, interval_ms: Int, wait_ms: Int }
 
 // Makes a grid with no cells on it.
-pub fn Heart.new(width: Size, height: Size) -> Heart { Heart { tissue: Tissue.new(width, height) } }
+pub fn Heart.new(width: Size, height: Size) -> Heart {
+  claim result.width() == width and result.height() == height
+  claim every spot: Spot { result.state(spot) == State {} }
+
+  Heart { tissue: Tissue.new(width, height) }
+}
 
 pub fn Heart.width(self) -> Size { @tissue.width }
 pub fn Heart.height(self) -> Size { @tissue.height }
@@ -90,24 +108,76 @@ pub fn spots_of(drawing: Str, symbol: Char) -> List<Spot> {
 
 // Puts a cell on each spot. Drawing over a cell doesn't disturb a countdown that's running.
 pub fn Heart.draw(edit self, spots: [Spot], cell: Cell) fails OffGrid {
-  @check(spots)
-  for spot in spots { @tissue.draw(spot, cell) }
+  claim succeeds == @has_all(spots)
+  claim if succeeds { @is_redrawn(old self, spots, cell) }
+
+  @redraw(spots, cell)
 }
 
 pub fn Heart.erase(edit self, spots: [Spot]) fails OffGrid {
+  claim succeeds == @has_all(spots)
+  claim if succeeds { @is_redrawn(old self, spots, none) }
+
+  @redraw(spots, none)
+}
+
+fn Heart.redraw(edit self, spots: [Spot], drawn: Cell?) {
+  claim succeeds == @has_all(spots)
+  claim if succeeds { @is_redrawn(old self, spots, drawn) }
+
   @check(spots)
-  for spot in spots { @tissue.draw(spot, none) }
+  for done, spot in spots {
+    invariant @is_redrawn(old self, spots[..done], drawn)
+
+    @tissue.draw(spot, drawn)
+  }
+}
+
+spec fn Heart.is_redrawn(self, before: Heart, spots: [Spot], drawn: Cell?) -> Bool {
+  every spot: Spot {
+    @state(spot)
+      == if spots.has(spot) { before.state(spot).redrawn(drawn) } else { before.state(spot) }
+  }
 }
 
 // Stops the cells on these spots from firing or passing a pulse on. Their countdowns keep running.
-pub fn Heart.block(edit self, pathway: [Spot]) fails OffGrid { @set_blocked(pathway, true) }
+pub fn Heart.block(edit self, pathway: [Spot]) fails OffGrid {
+  claim succeeds == @has_all(pathway)
+  claim if succeeds { @is_switched(old self, pathway, true) }
 
-pub fn Heart.unblock(edit self, pathway: [Spot]) fails OffGrid { @set_blocked(pathway, false) }
+  @set_blocked(pathway, true)
+}
+
+pub fn Heart.unblock(edit self, pathway: [Spot]) fails OffGrid {
+  claim succeeds == @has_all(pathway)
+  claim if succeeds { @is_switched(old self, pathway, false) }
+
+  @set_blocked(pathway, false)
+}
 
 fn Heart.set_blocked(edit self, pathway: [Spot], is_blocked: Bool) {
+  claim succeeds == @has_all(pathway)
+  claim if succeeds { @is_switched(old self, pathway, is_blocked) }
+
   @check(pathway)
-  for spot in pathway { @tissue.set_blocked(spot, is_blocked) }
+  for done, spot in pathway {
+    invariant @is_switched(old self, pathway[..done], is_blocked)
+
+    @tissue.set_blocked(spot, is_blocked)
+  }
+
   @notes.push(if is_blocked { :blocked } else { :unblocked })
+}
+
+spec fn Heart.is_switched(self, before: Heart, pathway: [Spot], is_blocked: Bool) -> Bool {
+  every spot: Spot {
+    @state(spot)
+      == if pathway.has(spot) {
+        State { ..before.state(spot), is_blocked }
+      } else {
+        before.state(spot)
+      }
+  }
 }
 
 // Fires a cell in the next millisecond, if it's ready by then.
@@ -150,6 +220,8 @@ pub fn Heart.pacer(self) -> Pacer? { @implant?.pacer }
 
 // Returns none where there's no cell.
 pub fn Heart.phase(self, spot: Spot) -> Phase? {
+  claim @state(spot).is_shown_by(result)
+
   if @tissue.has(spot) { @tissue.phase(spot) } else { none }
 }
 
@@ -161,8 +233,21 @@ pub fn Heart.squeeze(self, chamber: Chamber) -> Squeeze { @muscle.squeeze(chambe
 
 // Runs the toy for this many milliseconds, and returns the strip for them.
 pub fn Heart.advance(edit self, ms: Size) -> Strip {
+  claim @now_ms == old @now_ms + ms
+  claim result.first_ms == old @now_ms + 1 and result.levels.size == ms
+  claim every spot: Spot { (old self).state(spot).rests_next(@state(spot), ms) }
+
   var strip = Strip { first_ms: @now_ms + 1 }
-  for _ in 0..ms { @tick(edit strip) }
+  for done in 0..ms {
+    invariant @now_ms == old @now_ms + done
+      and strip.levels.size == done
+      and strip.first_ms == old @now_ms + 1
+    invariant every spot: Spot { (old self).state(spot).runs_down_to(@state(spot), done) }
+    invariant every spot: Spot { (old self).state(spot).rests_next(@state(spot), done) }
+
+    @tick(edit strip)
+  }
+
   strip
 }
 
@@ -173,15 +258,33 @@ pub fn plot(strip: Strip, columns: Extent = 78, rows: Extent = 8) -> List<Text> 
 }
 
 fn Heart.tick(edit self, edit strip: Strip) {
+  claim @now_ms == old @now_ms + 1
+  claim strip.first_ms == old strip.first_ms and strip.levels.size == old strip.levels.size + 1
+  claim every spot: Spot {
+    @state(spot) == (old self).state(spot).aged().stimulated_if(@state(spot).has_just_fired)
+  }
+
   @now_ms += 1
   for note in @notes { strip.marks.push(Mark { at_ms: @now_ms, note }) }
   @notes.clear()
 
   @tissue.step()
-  for spot in @touched { _ = @tissue.stimulate(spot) }
+  for touched in @touched {
+    invariant every spot: Spot {
+      @state(spot) == (old self).state(spot).aged().stimulated_if(@state(spot).has_just_fired)
+    }
+
+    _ = @tissue.stimulate(touched)
+  }
+
   @touched.clear()
 
   for edit node in @nodes {
+    invariant every spot: Spot {
+      @tissue.state(spot)
+        == (old self).state(spot).aged().stimulated_if(@tissue.state(spot).has_just_fired)
+    }
+
     node.wait_ms -= 1
     if node.wait_ms == 0 { _ = @tissue.stimulate(node.spot) }
   }
@@ -228,7 +331,13 @@ fn Implant.tick(edit self, edit tissue: Tissue, at_ms: Int, edit marks: List<Mar
   }
 }
 
+spec fn Heart.has_all(self, spots: [Spot]) -> Bool {
+  every spot in spots { 0 <= spot.x < @tissue.width and 0 <= spot.y < @tissue.height }
+}
+
 fn Heart.check(self, spots: [Spot]) {
+  claim succeeds == @has_all(spots)
+
   for spot in spots {
     if not @tissue.has(spot) { fail OffGrid { spot } }
   }

@@ -46,6 +46,20 @@ pub spec fn State.stimulated_if(self, is_stimulated: Bool) -> State {
   }
 }
 
+// Says whether `later` is where this cell must be after `ms`, whatever was done to it meanwhile: a
+// countdown that hasn't ended has only run down.
+pub spec fn State.runs_down_to(self, later: State, ms: Int) -> Bool {
+  if @left > ms { later.left == @left - ms and later.is_firing == @is_firing }
+}
+
+// Says whether a cell that was firing has gone on to its full rest, if that's due after `ms`.
+pub spec fn State.rests_next(self, later: State, ms: Int) -> Bool {
+  later.rest_ms == @rest_ms
+    and if @is_firing and @left <= ms < @left + @rest_ms {
+      later.is_resting() and later.left == @left + @rest_ms - ms
+    }
+}
+
 // The spot once a cell is drawn there, or erased if `drawn` is none.
 pub spec fn State.redrawn(self, drawn: Cell?) -> State {
   cell = drawn else return State { ..self, is_drawn: false }

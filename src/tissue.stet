@@ -31,6 +31,11 @@ pub type Tissue {
   }
 
 pub spec fn Tissue.state(self, spot: Spot) -> State {
+  opaque
+
+  claim result.is_sound()
+    and (if result.is_drawn { 0 <= spot.x < @width and 0 <= spot.y < @height })
+
   state_at(@tiles, @tiles_across, spot.x, spot.y)
 }
 
