@@ -9,7 +9,7 @@ import ./src/frame as frames
 import ./src/muscle { Muscle }
 import ./src/pacer as pacing
 import ./src/plot as plots
-import ./src/state { State }
+import ./src/state { State, are_neighbors }
 import ./src/strip as strips
 import ./src/tissue { Tissue }
 
@@ -237,6 +237,11 @@ pub fn Heart.advance(edit self, ms: Size) -> Strip {
   claim result.first_ms == old @now_ms + 1 and result.levels.size == ms
   claim every spot: Spot { (old self).state(spot).rests_next(@state(spot), ms) }
 
+  // A pulse never crosses a block or a gap, however long the toy runs.
+  claim every region: Set<Spot> {
+    if (old self).is_cut_off(region) { @is_cut_off(region) }
+  }
+
   var strip = Strip { first_ms: @now_ms + 1 }
   for done in 0..ms {
     invariant @now_ms == old @now_ms + done
@@ -244,11 +249,47 @@ pub fn Heart.advance(edit self, ms: Size) -> Strip {
       and strip.first_ms == old @now_ms + 1
     invariant every spot: Spot { (old self).state(spot).runs_down_to(@state(spot), done) }
     invariant every spot: Spot { (old self).state(spot).rests_next(@state(spot), done) }
+    invariant every region: Set<Spot> {
+      if (old self).is_cut_off(region) { @is_cut_off(region) }
+    }
 
     @tick(edit strip)
   }
 
   strip
+}
+
+// Says whether a region is quiet, has nothing in it that could start a wave, and has only blocks
+// and gaps around it.
+spec fn Heart.is_cut_off(self, region: Set<Spot>) -> Bool {
+  every inside: Spot {
+    if region.has(inside) {
+      not @state(inside).is_firing and not @may_start_wave(inside) and every outside: Spot {
+        if are_neighbors(inside, outside) and not region.has(outside) {
+          not @state(outside).conducts()
+        }
+      }
+    }
+  }
+}
+
+spec fn Heart.may_start_wave(self, spot: Spot) -> Bool {
+  @touched.has(spot) or @has_lead(spot) or any node in @nodes { node.spot == spot }
+}
+
+spec fn Heart.has_lead(self, spot: Spot) -> Bool {
+  @implant is some(implant) and (implant.leads.atrium == spot or implant.leads.ventricle == spot)
+}
+
+// The cell in the next millisecond, before the pacer has had its turn.
+spec fn Heart.unpaced(self, spot: Spot) -> State {
+  @state(spot)
+    .aged()
+    .stimulated_if(@tissue.is_reached(spot) or @touched.has(spot) or is_due(@nodes, spot))
+}
+
+spec fn is_due(nodes: [Node], spot: Spot) -> Bool {
+  any node in nodes { node.spot == spot and node.wait_ms == 1 }
 }
 
 // Draws a strip as text: `rows` rows for its line, and then as many as its labels need. A label
@@ -261,7 +302,12 @@ fn Heart.tick(edit self, edit strip: Strip) {
   claim @now_ms == old @now_ms + 1
   claim strip.first_ms == old strip.first_ms and strip.levels.size == old strip.levels.size + 1
   claim every spot: Spot {
-    @state(spot) == (old self).state(spot).aged().stimulated_if(@state(spot).has_just_fired)
+    @state(spot) == (old self).unpaced(spot)
+      .stimulated_if((old self).has_lead(spot) and @state(spot).has_just_fired)
+  }
+
+  claim every spot: Spot {
+    if @may_start_wave(spot) { (old self).may_start_wave(spot) }
   }
 
   @now_ms += 1
@@ -269,9 +315,10 @@ fn Heart.tick(edit self, edit strip: Strip) {
   @notes.clear()
 
   @tissue.step()
-  for touched in @touched {
+  spec stepped = @tissue
+  for done, touched in @touched {
     invariant every spot: Spot {
-      @state(spot) == (old self).state(spot).aged().stimulated_if(@state(spot).has_just_fired)
+      @state(spot) == stepped.state(spot).stimulated_if(@touched[..done].has(spot))
     }
 
     _ = @tissue.stimulate(touched)
@@ -279,15 +326,18 @@ fn Heart.tick(edit self, edit strip: Strip) {
 
   @touched.clear()
 
-  for edit node in @nodes {
+  spec after_touches = @tissue
+  for done, edit node in @nodes {
     invariant every spot: Spot {
       @tissue.state(spot)
-        == (old self).state(spot).aged().stimulated_if(@tissue.state(spot).has_just_fired)
+        == after_touches.state(spot).stimulated_if(is_due((old @nodes)[..done], spot))
     }
 
     node.wait_ms -= 1
     if node.wait_ms == 0 { _ = @tissue.stimulate(node.spot) }
   }
+
+  prove every spot: Spot { @state(spot) == (old self).unpaced(spot) }
 
   // The pacer comes after the heart's own beats, so it hears all of those and none of its own. The
   // nodes restart after that, since a paced beat restarts them too.

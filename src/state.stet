@@ -1,6 +1,6 @@
 // The life of one cell, as plainly as it can be put. Only claims use it: they say that the
 // bit-sliced code does this to every cell.
-import ./cell { Cell, Phase }
+import ./cell { Cell, Phase, Spot }
 
 // All that's kept for one spot. The default is a spot where nothing was ever drawn.
 pub spec data State {
@@ -75,3 +75,5 @@ pub spec fn State.is_shown_by(self, phase: Phase?) -> Bool {
     some(:resting(left)) => @is_drawn and @is_resting() and left == @left
   }
 }
+
+pub spec fn are_neighbors(a: Spot, b: Spot) -> Bool { (a.x - b.x).abs() + (a.y - b.y).abs() == 1 }

@@ -5,7 +5,7 @@ import ./cell { Cell, Phase, Spot }
 import ./frame { Frame }
 import ./muscle { Tallies, Tally, chamber_count }
 import ./plane { Column, Line, Plane, blank, columns, lines }
-import ./state { State }
+import ./state { State, are_neighbors }
 import ./tile { Tile }
 
 pub type Tissue {
@@ -41,6 +41,16 @@ pub spec fn Tissue.state(self, spot: Spot) -> State {
 
 // Says whether a cell beside this spot passes its pulse on in the next millisecond.
 pub spec fn Tissue.is_reached(self, spot: Spot) -> Bool {
+  opaque
+
+  claim if result and @state(spot).is_drawn {
+    any other: Spot { are_neighbors(spot, other) and @state(other).passes() }
+  }
+
+  claim every other: Spot {
+    if are_neighbors(spot, other) and @state(other).passes() { result }
+  }
+
   state_at(@tiles, @tiles_across, spot.x - 1, spot.y).passes()
     or state_at(@tiles, @tiles_across, spot.x + 1, spot.y).passes()
     or state_at(@tiles, @tiles_across, spot.x, spot.y - 1).passes()
