@@ -71,6 +71,8 @@ pub type Heart {
       (old self).state(spot).runs_down_to(@state(spot), @now_ms - old @now_ms)
     }
   }
+  // Only time and the pacer's own switches touch the pacer.
+  claim every method except [advance, tick, start_pacer, stop_pacer] { @implant == old @implant }
   // A call that fails has changed nothing.
   claim every method {
     if fails { identical(self, old self) }
@@ -78,7 +80,8 @@ pub type Heart {
 
 spec fn Heart.state(self, spot: Spot) -> State { @tissue.state(spot) }
 
-data Implant { pacer: Pacer, leads: Leads }
+type Implant { pacer: Pacer, leads: Leads }
+  claim @leads.atrium != @leads.ventricle
 
 // One of the heart's own pacemakers.
 data Node { spot: Spot, interval_ms: Int, wait_ms: Int }
@@ -205,6 +208,14 @@ pub fn Heart.remove_node(edit self, spot: Spot) { @nodes.retain(node => node.spo
 // Switches on a new pacer, in place of any other. Its waits start now.
 pub fn Heart.start_pacer(edit self, leads: Leads, settings: Settings = Settings {})
     fails OffGrid | LeadsTogether | BadSettings {
+  claim succeeds
+    == (@has_all([leads.atrium, leads.ventricle])
+      and leads.atrium != leads.ventricle
+      and Pacer.new(settings) succeeds)
+  claim if succeeds {
+    @implant is some(implant) and implant.leads == leads and implant.pacer == Pacer.new(settings)
+  }
+
   @check([leads.atrium, leads.ventricle])
   if leads.atrium == leads.ventricle { fail LeadsTogether {} }
   @implant = Implant { pacer: Pacer.new(settings), leads }
@@ -212,6 +223,8 @@ pub fn Heart.start_pacer(edit self, leads: Leads, settings: Settings = Settings 
 }
 
 pub fn Heart.stop_pacer(edit self) {
+  claim @implant is none
+
   if @implant.take() is not none { @notes.push(:pacer_off) }
 }
 
@@ -288,6 +301,23 @@ spec fn Heart.unpaced(self, spot: Spot) -> State {
     .stimulated_if(@tissue.is_reached(spot) or @touched.has(spot) or is_due(@nodes, spot))
 }
 
+spec fn Heart.paces(self, spot: Spot) -> Bool {
+  implant = @implant else return false
+  leads = implant.leads
+  is_pulsed(leads, implant.response(@unpaced(leads.atrium), @unpaced(leads.ventricle)), spot)
+}
+
+spec fn Heart.next_implant(self) -> Implant? {
+  implant = @implant else return none
+  implant.ticked(@unpaced(implant.leads.atrium), @unpaced(implant.leads.ventricle))
+}
+
+spec fn Heart.pacer_marks(self, at_ms: Int) -> [Mark] {
+  implant = @implant else return []
+  (atrium, ventricle) = (@unpaced(implant.leads.atrium), @unpaced(implant.leads.ventricle))
+  marks_for(implant.response(atrium, ventricle), atrium, ventricle, at_ms)
+}
+
 spec fn is_due(nodes: [Node], spot: Spot) -> Bool {
   any node in nodes { node.spot == spot and node.wait_ms == 1 }
 }
@@ -302,16 +332,23 @@ fn Heart.tick(edit self, edit strip: Strip) {
   claim @now_ms == old @now_ms + 1
   claim strip.first_ms == old strip.first_ms and strip.levels.size == old strip.levels.size + 1
   claim every spot: Spot {
-    @state(spot) == (old self).unpaced(spot)
-      .stimulated_if((old self).has_lead(spot) and @state(spot).has_just_fired)
+    @state(spot) == (old self).unpaced(spot).stimulated_if((old self).paces(spot))
   }
 
+  claim @implant == (old self).next_implant()
+  claim strip.marks
+    == old strip.marks
+      + (old @notes).map(note => Mark { at_ms: @now_ms, note })
+      + (old self).pacer_marks(@now_ms)
   claim every spot: Spot {
     if @may_start_wave(spot) { (old self).may_start_wave(spot) }
   }
 
   @now_ms += 1
   for note in @notes { strip.marks.push(Mark { at_ms: @now_ms, note }) }
+
+  // This step makes the proof about the marks much quicker.
+  prove strip.marks == old strip.marks + (old @notes).map(note => Mark { at_ms: @now_ms, note })
   @notes.clear()
 
   @tissue.step()
@@ -352,6 +389,17 @@ fn Heart.tick(edit self, edit strip: Strip) {
 }
 
 fn Implant.tick(edit self, edit tissue: Tissue, at_ms: Int, edit marks: List<Mark>) {
+  spec atrium = (old tissue).state(old @leads.atrium)
+  spec ventricle = (old tissue).state(old @leads.ventricle)
+  spec due = (old self).response(atrium, ventricle)
+
+  claim self == (old self).ticked(atrium, ventricle)
+  claim every spot: Spot {
+    tissue.state(spot) == (old tissue).state(spot).stimulated_if(is_pulsed(@leads, due, spot))
+  }
+
+  claim marks == old marks + marks_for(due, atrium, ventricle, at_ms)
+
   response = @pacer.tick(pacing.Heard {
     atrium: tissue.has_just_fired(@leads.atrium),
     ventricle: tissue.has_just_fired(@leads.ventricle),
@@ -379,6 +427,43 @@ fn Implant.tick(edit self, edit tissue: Tissue, at_ms: Int, edit marks: List<Mar
 
     marks.push(Mark { at_ms, note })
   }
+}
+
+// The pacer's next millisecond, given the cells under its leads.
+spec fn Implant.response(self, atrium: State, ventricle: State) -> Response {
+  var pacer = @pacer
+  pacer.tick(Heard { atrium: atrium.has_just_fired, ventricle: ventricle.has_just_fired })
+}
+
+spec fn Implant.ticked(self, atrium: State, ventricle: State) -> Implant {
+  var pacer = @pacer
+  _ = pacer.tick(Heard { atrium: atrium.has_just_fired, ventricle: ventricle.has_just_fired })
+  Implant { ..self, pacer }
+}
+
+spec fn is_pulsed(leads: Leads, response: Response, spot: Spot) -> Bool {
+  (response.atrium == :paced and spot == leads.atrium)
+    or (response.ventricle == :paced and spot == leads.ventricle)
+}
+
+// A pulse is marked as lost just when the cell under its lead can't fire.
+spec fn marks_for(response: Response, atrium: State, ventricle: State, at_ms: Int) -> [Mark] {
+  first: [Mark] = match response.atrium {
+    none => []
+    some(:sensed) => [Mark { at_ms, note: :atrium_sensed }]
+    some(:echo) => [Mark { at_ms, note: :atrium_echo }]
+    some(:paced) if atrium.can_fire() => [Mark { at_ms, note: :atrium_paced }]
+    some(:paced) => [Mark { at_ms, note: :atrium_pulse_lost }]
+  }
+
+  second: [Mark] = match response.ventricle {
+    none => []
+    some(:sensed | :echo) => [Mark { at_ms, note: :ventricle_sensed }]
+    some(:paced) if ventricle.can_fire() => [Mark { at_ms, note: :ventricle_paced }]
+    some(:paced) => [Mark { at_ms, note: :ventricle_pulse_lost }]
+  }
+
+  first + second
 }
 
 spec fn Heart.has_all(self, spots: [Spot]) -> Bool {
