@@ -4,6 +4,8 @@
 
 pub module
 
+part src/terms
+
 import ./src/cell as cells
 import ./src/frame as frames
 import ./src/muscle { Muscle }
@@ -78,8 +80,6 @@ pub type Heart {
     if fails { identical(self, old self) }
   }
 
-spec fn Heart.state(self, spot: Spot) -> State { @tissue.state(spot) }
-
 type Implant { pacer: Pacer, leads: Leads }
   claim @leads.atrium != @leads.ventricle
 
@@ -136,13 +136,6 @@ fn Heart.redraw(edit self, spots: [Spot], drawn: Cell?) {
   }
 }
 
-spec fn Heart.is_redrawn(self, before: Heart, spots: [Spot], drawn: Cell?) -> Bool {
-  every spot: Spot {
-    @state(spot)
-      == if spots.has(spot) { before.state(spot).redrawn(drawn) } else { before.state(spot) }
-  }
-}
-
 // Stops the cells on these spots from firing or passing a pulse on. Their countdowns keep running.
 pub fn Heart.block(edit self, pathway: [Spot]) fails OffGrid {
   claim succeeds == @has_all(pathway)
@@ -170,17 +163,6 @@ fn Heart.set_blocked(edit self, pathway: [Spot], is_blocked: Bool) {
   }
 
   @notes.push(if is_blocked { :blocked } else { :unblocked })
-}
-
-spec fn Heart.is_switched(self, before: Heart, pathway: [Spot], is_blocked: Bool) -> Bool {
-  every spot: Spot {
-    @state(spot)
-      == if pathway.has(spot) {
-        State { ..before.state(spot), is_blocked }
-      } else {
-        before.state(spot)
-      }
-  }
 }
 
 // Fires a cell in the next millisecond, if it's ready by then.
@@ -270,56 +252,6 @@ pub fn Heart.advance(edit self, ms: Size) -> Strip {
   }
 
   strip
-}
-
-// Says whether a region is quiet, has nothing in it that could start a wave, and has only blocks
-// and gaps around it.
-spec fn Heart.is_cut_off(self, region: Set<Spot>) -> Bool {
-  every inside: Spot {
-    if region.has(inside) {
-      not @state(inside).is_firing and not @may_start_wave(inside) and every outside: Spot {
-        if are_neighbors(inside, outside) and not region.has(outside) {
-          not @state(outside).conducts()
-        }
-      }
-    }
-  }
-}
-
-spec fn Heart.may_start_wave(self, spot: Spot) -> Bool {
-  @touched.has(spot) or @has_lead(spot) or any node in @nodes { node.spot == spot }
-}
-
-spec fn Heart.has_lead(self, spot: Spot) -> Bool {
-  @implant is some(implant) and (implant.leads.atrium == spot or implant.leads.ventricle == spot)
-}
-
-// The cell in the next millisecond, before the pacer has had its turn.
-spec fn Heart.unpaced(self, spot: Spot) -> State {
-  @state(spot)
-    .aged()
-    .stimulated_if(@tissue.is_reached(spot) or @touched.has(spot) or is_due(@nodes, spot))
-}
-
-spec fn Heart.paces(self, spot: Spot) -> Bool {
-  implant = @implant else return false
-  leads = implant.leads
-  is_pulsed(leads, implant.response(@unpaced(leads.atrium), @unpaced(leads.ventricle)), spot)
-}
-
-spec fn Heart.next_implant(self) -> Implant? {
-  implant = @implant else return none
-  implant.ticked(@unpaced(implant.leads.atrium), @unpaced(implant.leads.ventricle))
-}
-
-spec fn Heart.pacer_marks(self, at_ms: Int) -> [Mark] {
-  implant = @implant else return []
-  (atrium, ventricle) = (@unpaced(implant.leads.atrium), @unpaced(implant.leads.ventricle))
-  marks_for(implant.response(atrium, ventricle), atrium, ventricle, at_ms)
-}
-
-spec fn is_due(nodes: [Node], spot: Spot) -> Bool {
-  any node in nodes { node.spot == spot and node.wait_ms == 1 }
 }
 
 // Draws a strip as text: `rows` rows for its line, and then as many as its labels need. A label
@@ -427,47 +359,6 @@ fn Implant.tick(edit self, edit tissue: Tissue, at_ms: Int, edit marks: List<Mar
 
     marks.push(Mark { at_ms, note })
   }
-}
-
-// The pacer's next millisecond, given the cells under its leads.
-spec fn Implant.response(self, atrium: State, ventricle: State) -> Response {
-  var pacer = @pacer
-  pacer.tick(Heard { atrium: atrium.has_just_fired, ventricle: ventricle.has_just_fired })
-}
-
-spec fn Implant.ticked(self, atrium: State, ventricle: State) -> Implant {
-  var pacer = @pacer
-  _ = pacer.tick(Heard { atrium: atrium.has_just_fired, ventricle: ventricle.has_just_fired })
-  Implant { ..self, pacer }
-}
-
-spec fn is_pulsed(leads: Leads, response: Response, spot: Spot) -> Bool {
-  (response.atrium == :paced and spot == leads.atrium)
-    or (response.ventricle == :paced and spot == leads.ventricle)
-}
-
-// A pulse is marked as lost just when the cell under its lead can't fire.
-spec fn marks_for(response: Response, atrium: State, ventricle: State, at_ms: Int) -> [Mark] {
-  first: [Mark] = match response.atrium {
-    none => []
-    some(:sensed) => [Mark { at_ms, note: :atrium_sensed }]
-    some(:echo) => [Mark { at_ms, note: :atrium_echo }]
-    some(:paced) if atrium.can_fire() => [Mark { at_ms, note: :atrium_paced }]
-    some(:paced) => [Mark { at_ms, note: :atrium_pulse_lost }]
-  }
-
-  second: [Mark] = match response.ventricle {
-    none => []
-    some(:sensed | :echo) => [Mark { at_ms, note: :ventricle_sensed }]
-    some(:paced) if ventricle.can_fire() => [Mark { at_ms, note: :ventricle_paced }]
-    some(:paced) => [Mark { at_ms, note: :ventricle_pulse_lost }]
-  }
-
-  first + second
-}
-
-spec fn Heart.has_all(self, spots: [Spot]) -> Bool {
-  every spot in spots { 0 <= spot.x < @tissue.width and 0 <= spot.y < @tissue.height }
 }
 
 fn Heart.check(self, spots: [Spot]) {
