@@ -73,6 +73,10 @@ pub type Heart {
       (old self).state(spot).runs_down_to(@state(spot), @now_ms - old @now_ms)
     }
   }
+  // Only time, drawing and blocking touch the cells.
+  claim every method except [advance, tick, draw, erase, redraw, block, unblock, set_blocked] {
+    identical(@tissue, old @tissue)
+  }
   // Only time and the pacer's own switches touch the pacer.
   claim every method except [advance, tick, start_pacer, stop_pacer] { @implant == old @implant }
   // A call that fails has changed nothing.
@@ -167,6 +171,9 @@ fn Heart.set_blocked(edit self, pathway: [Spot], is_blocked: Bool) {
 
 // Fires a cell in the next millisecond, if it's ready by then.
 pub fn Heart.touch(edit self, spot: Spot) fails OffGrid {
+  claim succeeds == @has_all([spot])
+  claim if succeeds { @touched == old @touched + [spot] }
+
   @check([spot])
   @touched.push(spot)
   @notes.push(:touched)
