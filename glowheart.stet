@@ -246,11 +246,7 @@ pub fn Heart.advance(edit self, ms: Size) -> Strip {
 
   var strip = Strip { first_ms: @now_ms + 1 }
   for done in 0..ms {
-    invariant @now_ms == old @now_ms + done
-      and strip.levels.size == done
-      and strip.first_ms == old @now_ms + 1
     invariant every spot: Spot { (old self).state(spot).runs_down_to(@state(spot), done) }
-    invariant every spot: Spot { (old self).state(spot).rests_next(@state(spot), done) }
     invariant every region: Set<Spot> {
       if (old self).is_cut_off(region) { @is_cut_off(region) }
     }

@@ -178,7 +178,6 @@ pub fn paces_atrium_once(settings: Settings, heard: [Heard]) -> List<Response> {
   var pacer = Pacer.new(settings), run = List<Response>()
   spec var last = -1
   for now, input in heard {
-    invariant run.size == now and pacer.settings == settings
     invariant -1 <= last < now and ventricle_beat(run, last)
     invariant pacer.atrium_wait > pacer.echo_left or pacer.echo_left == 0
     invariant every time in last + 1..now {
@@ -213,7 +212,6 @@ pub fn follows_atrium(settings: Settings, heard: [Heard]) -> List<Response> {
   var pacer = Pacer.new(settings), run = List<Response>()
   spec var last = -1
   for now, input in heard {
-    invariant run.size == now and pacer.settings == settings
     invariant -1 <= last < now and ventricle_beat(run, last)
     invariant pacer.ventricle_hold == max(0, last + pacer.fastest_ms - (now - 1))
     invariant every start in last + 1..now {
@@ -252,7 +250,6 @@ pub fn supplies_atrium(settings: Settings, heard: [Heard]) -> List<Response> {
   var pacer = Pacer.new(settings), run = List<Response>()
   spec var last = -1, last_atrium = -1
   for now, input in heard {
-    invariant run.size == now and pacer.settings == settings
     invariant -1 <= last < now and ventricle_beat(run, last) and is_quiet(run, heard, last, now)
     invariant -1 <= last_atrium < now and atrium_beat(run, last_atrium)
     invariant pacer.atrium_hold == max(0, last_atrium + pacer.fastest_ms - (now - 1))
@@ -294,7 +291,6 @@ pub fn tells_echoes_apart(settings: Settings, heard: [Heard]) -> List<Response> 
   var pacer = Pacer.new(settings), run = List<Response>()
   spec var last = -1
   for now, input in heard {
-    invariant run.size == now and pacer.settings == settings
     invariant -1 <= last < now and ventricle_beat(run, last) and is_quiet(run, heard, last, now)
     invariant pacer.echo_left == max(0, last + settings.echo_ms - (now - 1))
 

@@ -142,8 +142,6 @@ pub inline fn Counters.fire(edit self, stimulated: Plane, delays: Delays) -> Pla
     @firing[y] |= fired[y]
   }
 
-  prove every y in 0..lines { are_ready(line(@countdown, y), stimulated[y], fired[y]) }
-
   load(edit @countdown, delays, fired)
   fired
 }

@@ -145,6 +145,7 @@ pub inline fn Tile.age(edit self, edit tallies: Tallies) -> Plane {
     }
   }
 
+  // With this step, the proof that the cells stay sound is quick.
   prove every y in 0..lines {
     every x in 0..columns {
       has_bit(@counters.firing[y], x)
@@ -188,6 +189,21 @@ pub inline fn Tile.fire(edit self, stimulated: Plane, edit tallies: Tallies) -> 
   for y in 0..lines { reached[y] = stimulated[y] & @conducting(y) }
   fired = @counters.fire(reached, @delays)
   for y in 0..lines { @fired[y] |= fired[y] }
+
+  // With these steps, the proof that the cells stay sound is quick.
+  prove every y in 0..lines {
+    every x in 0..columns {
+      has_bit(fired[y], x) == (has_bit(stimulated[y], x) and (old self).state(x, y).can_fire())
+    }
+  }
+
+  prove every y in 0..lines {
+    every x in 0..columns {
+      has_bit(@fired[y], x) == (has_bit(old @fired[y], x) or has_bit(fired[y], x))
+        and has_bit(@counters.firing[y], x)
+          == (has_bit(old @counters.firing[y], x) or has_bit(fired[y], x))
+    }
+  }
 
   @count_by_chamber(fired, (chamber, count) => {
     tallies[chamber].busy += count

@@ -182,7 +182,6 @@ pub simd fn Tissue.step(edit self) {
     fire_all(edit @tiles, edit @is_awake, edit @inboxes, edit @tallies)
   }
 
-  prove every index in 0..@tiles.size { is_stepped(before, @tiles, @tiles_across, index) }
   prove every spot: Spot {
     state_at(@tiles, @tiles_across, spot.x, spot.y)
       == state_at(before, @tiles_across, spot.x, spot.y)
@@ -217,11 +216,9 @@ inline fn age_all(
   spec before = tiles
   var has_passed = false
   for index in 0..tiles.size {
-    invariant every i in 0..tiles.size { is_awake[i] or tiles[i].is_idle() }
     invariant every i in 0..index { is_aged(before[i], tiles[i]) }
     invariant every i in index..tiles.size { tiles[i] == before[i] }
     invariant every i in 0..tiles.size { is_delivered(before, tiles_across, index, i, inboxes[i]) }
-    invariant has_passed or every i in 0..tiles.size { not inboxes[i].is_used }
 
     if not is_awake[index] {
       prove every i in 0..tiles.size {
@@ -278,7 +275,7 @@ inline fn fire_all(
   spec before = tiles
   spec delivered = inboxes
   for index in 0..tiles.size {
-    invariant every i in 0..tiles.size { is_awake[i] or tiles[i].is_idle() }
+    // The tiles so far have had their inboxes' pulses, and the rest are untouched.
     invariant every i in 0..index {
       is_stimulated(before[i], tiles[i], delivered[i].cells) and not inboxes[i].is_used
     }
@@ -328,32 +325,18 @@ inline fn pass_on(edit inboxes: [Inbox], tiles_across: Size, index: Int, passing
   var above = blank, below = blank
   for y in 1..lines { above[y - 1] = passing[y] }
   for y in 1..lines { below[y] = passing[y - 1] }
-  prove every y in 0..lines {
-    every x in 0..columns {
-      has_bit(above[y], x) == holds(passing, x, y + 1)
-        and has_bit(below[y], x) == holds(passing, x, y - 1)
-    }
-  }
-
-  prove every y in 0..lines { is_shifted(passing[y]) } by { shifts_move_cells(passing[y]) }
 
   spec start = inboxes
   inboxes[index].add(y => (passing[y] <<% 1) | (passing[y] >> 1) | above[y] | below[y])
   prove gains(start, inboxes, passing, tiles_across, index, :within)
 
-  spec after_within = inboxes
   if passing[0] != 0 and index >= tiles_across {
     inboxes[index - tiles_across].add(y => if y == lines - 1 { passing[0] } else { 0 })
   }
 
-  prove gains(after_within, inboxes, passing, tiles_across, index, :up)
-
-  spec after_up = inboxes
   if passing[lines - 1] != 0 and index + tiles_across < inboxes.size {
     inboxes[index + tiles_across].add(y => if y == 0 { passing[lines - 1] } else { 0 })
   }
-
-  prove gains(after_up, inboxes, passing, tiles_across, index, :down)
 
   spec after_down = inboxes
   used_columns = plane.columns_of(passing)

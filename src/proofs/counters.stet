@@ -35,12 +35,6 @@ proof fn borrowing_subtracts_one(before: Words, after: Words, ended: u64) {
   claim is_counted_down(before, after, ended) by bits
 }
 
-spec fn are_ready(words: Words, stimulated: u64, ready: u64) -> Bool {
-  every x in 0..64 {
-    has_bit(ready, x) == (has_bit(stimulated, x) and value(words, x) == 0)
-  }
-}
-
 spec fn is_loaded(before: Words, after: Words, values: Words, cells: u64) -> Bool {
   every x in 0..64 {
     if not has_bit(cells, x) {

@@ -132,10 +132,6 @@ proof fn delivers_next(
 
   claim is_delivered(tiles, across, done + 1, index, after)
 
-  prove every y in -1..lines + 1 {
-    every x in -1..columns + 1 { holds(passing, x, y) == tiles[done].state(x, y).passes() }
-  }
-
   prove every y in 0..lines {
     every x in 0..columns {
       is_reached_from(tiles, across, done + 1, index, x, y)
@@ -175,6 +171,7 @@ proof fn tiles_fit_together(before: [Tile], after: [Tile], across: Int, x: Int, 
   }
 }
 
+// Each of a spot's four neighbors is in the same tile, or at the edge of the next one.
 proof fn sides_match(tiles: [Tile], across: Int, x: Int, y: Int) {
   spec index = y / lines * across + x / columns
   spec u = x % columns
@@ -199,6 +196,6 @@ proof fn sides_match(tiles: [Tile], across: Int, x: Int, y: Int) {
     == (passes_among(tiles, tiles.size, index, u, v + 1)
       or (v == lines - 1 and passes_among(tiles, tiles.size, index + across, u, 0)))
 
+  // A tile's place in its row can be read from its index.
   prove index % across == x / columns
-  prove (index + 1) % across == if x / columns + 1 == across { 0 } else { x / columns + 1 }
 }
