@@ -270,6 +270,7 @@ fn Heart.tick(edit self, edit strip: Strip) {
     @state(spot) == (old self).unpaced(spot).stimulated_if((old self).paces(spot))
   }
 
+  claim @touched.is_empty() and @notes.is_empty()
   claim @implant == (old self).next_implant()
   claim strip.marks
     == old strip.marks

@@ -178,6 +178,47 @@ test "a chamber squeezes smoothly while its cells are busy, and then relaxes" {
   expect Chamber.all.all(chamber => heart.squeeze(chamber) == 0)
 }
 
+// A strand that belongs to one chamber, and has just been touched.
+fn beating(chamber: Chamber) -> Heart {
+  var heart = strand()
+  heart.draw(spots_of("#####", '#'), Cell { delay_ms: 1, rest_ms: 400, chamber })
+  heart.touch(left_end)
+  heart
+}
+
+test "each chamber moves with its own cells, and no others do" {
+  chamber = each(Chamber.all)
+  var heart = beating(chamber)
+  _ = heart.advance(400)
+  for other in Chamber.all {
+    expect heart.squeeze(other) == if other == chamber { 1000 } else { 0 }
+  }
+}
+
+test "the two sides of the heart draw the same line" {
+  (right, left) =
+    each((Chamber.right_atrium, Chamber.left_atrium), (:right_ventricle, :left_ventricle))
+  var right_side = beating(right), left_side = beating(left)
+  strip = right_side.advance(600)
+  expect strip.levels.any(level => level > 0)
+  expect strip == left_side.advance(600)
+}
+
+test "a lamp shows its cell's phase, from the start of the longest rest to its end" {
+  var heart = Heart.new(2, 1)
+  heart.draw([left_end], Cell { delay_ms: 2, rest_ms: 511 })
+  heart.touch(left_end)
+  var lamps = List<Lamp>()
+  for _ in 0..514 {
+    _ = heart.advance(1)
+    lamps.push(heart.frame().lamp(left_end))
+  }
+
+  expect lamps == List.filled(2, Lamp.firing) + List.filled(511, Lamp.resting) + [Lamp.ready]
+}
+
+expect Heart.new(5, 3).width() == 5 and Heart.new(5, 3).height() == 3
+
 test "a frame shows what each cell is doing" {
   var heart = strand()
   heart.erase([right_end])

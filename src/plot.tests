@@ -1,4 +1,4 @@
-import ./strip { Mark }
+import ./strip { Mark, Note }
 
 fn spike_at(at: Int, height: i32) -> List<i32> {
   List.filled_by(800, i => if i == at { height } else { 0 })
@@ -14,6 +14,18 @@ test "a spike of one millisecond shows, and so does every label" {
 
   expect plot(Strip { first_ms: 1, levels: spike_at(420, 1100), marks }, 8, 2)
     == ["    ⡇   ", "⠒⠒⠒⠒⠓⠒⠒⠒", "AS", "    VP", "   block", "     off"]
+}
+
+test "each lead's labels have a row, and so do the caller's" {
+  marks = List.filled_by(Note.all.size, i => Mark { at_ms: 1 + 60 * i, note: Note.all[i] })
+  rows = plot(Strip { first_ms: 1, levels: spike_at(0, 0), marks }, 100, 1)
+  expect rows[1..].map(row => row.words().list().join(" "))
+    == ["AS AE AP AP?", "VS VP VP?", "touch block open on off"]
+}
+
+test "a mark from outside the strip's time isn't drawn" {
+  marks: List<Mark> = [Mark { at_ms: each(0, 801), note: :touched }]
+  expect plot(Strip { first_ms: 1, levels: spike_at(0, 0), marks }, 8, 1).size == 1
 }
 
 test "any levels fit the plot" (levels: List<i32>, columns: u8, rows: u8) {
