@@ -101,21 +101,35 @@ The countdowns are bit-sliced, so a word updates 64 cells and a vector up to 512
 
 ## What's proved
 
-Of the counters, for every cell in a patch (src/counters.stet):
-- A stimulated cell fires exactly when its countdown is 0, and a stimulus never changes a running countdown.
-- A step takes exactly 1 from each running countdown. Firing starts it at the cell's delay, and passing on starts it at the cell's rest.
+The proofs cover calls that return, and say nothing of one that panics.
+
+Of a Heart's cells, on a grid of any size (glowheart.stet, in the terms of src/terms.stet and src/state.stet):
+- A resting cell can't fire until its countdown ends. No call on a Heart changes a running countdown, except that it loses 1 each millisecond. A cell that fires goes on to its full rest.
+- A pulse never crosses a block or a gap. If a quiet region has only blocks and gaps around it, and no touch, node or lead inside, it's still quiet after an `advance` of any length.
+- In each millisecond, a cell fires exactly when it's drawn, open and ready, and is reached by a touch, a node that's due, the pacer, or a drawn and open cell beside it that has just finished firing.
+- Drawing, erasing, blocking and unblocking change just the spots that they're given, and fail only for a spot that's off the grid. No other call but `advance` changes a cell, and `phase` reports each cell truly.
+- A call that fails has changed nothing.
 
 Of a pacer, for all settings and anything that its leads may hear, from the time it's switched on (proved.stet):
-- It paces the atrium only after a full wait since the ventricle's last beat, with nothing sensed in that time but echoes.
+- It paces the atrium only after a full wait since the ventricle's last beat, with nothing sensed in that time but echoes, and at most once between two beats of the ventricle.
 - It paces the ventricle only after that has been silent for one beat at the base rate, or for the AV delay since a beat sensed in the atrium.
+- Neither pulse is late. Each comes as its wait runs out, or as soon after as the maximum rate allows, unless a beat calls it off first.
 - No pulse follows a sensed or paced beat on the same lead faster than the maximum rate.
 - The ventricle never goes longer than one beat at the base rate without a sensed beat or a pulse.
-- It reports each beat that it hears, and sends no pulse on top of one.
+- It reports each beat that it hears, and sends no pulse on top of one. It calls a beat an echo exactly when that's in the atrium, within `echo_ms` after the ventricle's.
+
+Of the pacer in a Heart (glowheart.stet):
+- In each millisecond it takes one step, hears just the cells under its leads that fired without it, and sends its pulses to those two cells alone.
+- That millisecond's marks say just what it sensed and sent. A pulse is marked `AP?` or `VP?` exactly when its cell couldn't fire.
+- `start_pacer` accepts all valid leads and settings, and puts a new pacer with those in place of any other. Only that, `stop_pacer` and `advance` change the pacer.
+
+Of the clock: `advance(ms)` moves it on by `ms`, and returns a level for each of them.
 
 ## What's only tested
 
-- Waves, blocks, redrawing and lamps are compared with a plain model that handles one cell at a time. That includes the code that drives the proved counters, so that a whole Heart's cells keep their rest is tested.
-- The pacer's wiring to the cells, its marks, which beats count as echoes, and that the atrium does get its pulse, are compared with a plain model of the pacer. The maximum rate is also tested while pacers are swapped.
-- Nodes, chamber movements, the strip's line, its plot and the sample heart have example tests, and the show is tested to be the same however its time is cut into calls.
+- The rules above that begin "in each millisecond" are proved of one tick. That `advance` strings ticks together and does nothing else is tested, against a plain model of a whole Heart. So is that the show is the same however its time is cut into calls.
+- The pacer's proofs are about one pacer. The maximum rate is tested while pacers are swapped.
+- When a node is due, the marks for what the caller does, the lamps' brightness and each chamber's count of busy cells are compared with plain models.
+- Chamber movements, the strip's line, its labels, scrolling and plot, and the sample heart have example tests.
 
 Indexes and sums that aren't proved are checked at run time. It's a panic to read a frame off its grid, or to extend a strip with one that doesn't come right after it.
