@@ -230,3 +230,17 @@ test "a frame shows what each cell is doing" {
   expect List.filled_by(5, x => frame.lamp(Spot { x, y: 0 }))
     == [:resting, :firing, :ready, :blocked, :unlit]
 }
+
+// If a call's time grows with the number of nodes, this runs out of time.
+test "every cell of a wall can be given a node, and have it taken away" {
+  var heart = Heart.new(512, 512)
+  wall = List.filled_by(512 * 512, i => Spot { x: i % 512, y: i / 512 })
+  heart.draw(wall, quick)
+  for spot in wall { heart.set_node(spot, 30_000) }
+  for spot in wall {
+    if spot.x % 2 == 0 { heart.remove_node(spot) }
+  }
+
+  _ = heart.advance(2)
+  expect wall.all(spot => (heart.phase(spot) == :ready) == (spot.x % 2 == 0))
+}
