@@ -60,7 +60,7 @@ pub type Heart {
   tissue: Tissue,
   muscle: Muscle = Muscle.new(),
   pub readonly now_ms: Int = 0,
-  nodes: List<Node> = [],
+  nodes: Map<Spot, Node> = Map(),
   // The cells to stimulate in the next millisecond.
   touched: List<Spot> = [],
   implant: Implant? = none,
@@ -88,7 +88,7 @@ type Implant { pacer: Pacer, leads: Leads }
   claim @leads.atrium != @leads.ventricle
 
 // One of the heart's own pacemakers.
-data Node { spot: Spot, interval_ms: Int, wait_ms: Int }
+data Node { interval_ms: Int, wait_ms: Int }
 
 // Makes a grid with no cells on it.
 pub fn Heart.new(width: Size, height: Size) -> Heart {
@@ -184,15 +184,11 @@ pub fn Heart.touch(edit self, spot: Spot) fails OffGrid {
 pub fn Heart.set_node(edit self, spot: Spot, rate: Rate) fails OffGrid {
   @check([spot])
   interval_ms = pacing.interval_ms(rate)
-  if edit @nodes.first_where(node => node.spot == spot) is some(node) {
-    node.interval_ms = interval_ms
-    node.wait_ms = min(node.wait_ms, interval_ms)
-  } else {
-    @nodes.push(Node { spot, interval_ms, wait_ms: interval_ms })
-  }
+  wait_ms = min(@nodes.get(spot)?.wait_ms else interval_ms, interval_ms)
+  @nodes[spot] = Node { interval_ms, wait_ms }
 }
 
-pub fn Heart.remove_node(edit self, spot: Spot) { @nodes.retain(node => node.spot != spot) }
+pub fn Heart.remove_node(edit self, spot: Spot) { @nodes.swap_remove(spot) }
 
 // Switches on a new pacer, in place of any other. Its waits start now.
 pub fn Heart.start_pacer(edit self, leads: Leads, settings: Settings = Settings {})
@@ -300,14 +296,14 @@ fn Heart.tick(edit self, edit strip: Strip) {
   @touched.clear()
 
   spec after_touches = @tissue
-  for done, edit node in @nodes {
+  for at, edit node in @nodes {
     invariant every spot: Spot {
       @tissue.state(spot)
-        == after_touches.state(spot).stimulated_if(is_due((old @nodes)[..done], spot))
+        == after_touches.state(spot).stimulated_if(is_due(old @nodes, spot) and not _rest.has(spot))
     }
 
     node.wait_ms -= 1
-    if node.wait_ms == 0 { _ = @tissue.stimulate(node.spot) }
+    if node.wait_ms == 0 { _ = @tissue.stimulate(at) }
   }
 
   prove every spot: Spot { @state(spot) == (old self).unpaced(spot) }
@@ -316,8 +312,8 @@ fn Heart.tick(edit self, edit strip: Strip) {
   // nodes restart after that, since a paced beat restarts them too.
   if edit @implant is some(implant) { implant.tick(edit @tissue, @now_ms, edit strip.marks) }
 
-  for edit node in @nodes {
-    if node.wait_ms == 0 or @tissue.has_just_fired(node.spot) { node.wait_ms = node.interval_ms }
+  for at, edit node in @nodes {
+    if node.wait_ms == 0 or @tissue.has_just_fired(at) { node.wait_ms = node.interval_ms }
   }
 
   @muscle.tick(@tissue.tallies)

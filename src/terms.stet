@@ -42,7 +42,7 @@ spec fn Heart.is_cut_off(self, region: Set<Spot>) -> Bool {
 }
 
 spec fn Heart.may_start_wave(self, spot: Spot) -> Bool {
-  @touched.has(spot) or @has_lead(spot) or any node in @nodes { node.spot == spot }
+  @touched.has(spot) or @has_lead(spot) or @nodes.has(spot)
 }
 
 spec fn Heart.has_lead(self, spot: Spot) -> Bool {
@@ -57,8 +57,8 @@ spec fn Heart.unpaced(self, spot: Spot) -> State {
 }
 
 // Says whether a node on this spot beats in the next millisecond.
-spec fn is_due(nodes: [Node], spot: Spot) -> Bool {
-  any node in nodes { node.spot == spot and node.wait_ms == 1 }
+spec fn is_due(nodes: Map<Spot, Node>, spot: Spot) -> Bool {
+  nodes.get(spot) is some(node) and node.wait_ms == 1
 }
 
 // Says whether the pacer sends this spot a pulse in the next millisecond.
