@@ -34,3 +34,11 @@ test "any levels fit the plot" (levels: List<i32>, columns: u8, rows: u8) {
   expect lines.all(line => line.char_count() == 1 + Int(columns))
   expect lines.all(line => line.is_blank()) == levels.is_empty()
 }
+
+// If a label's time grows with the number of rows, this runs out of time.
+test "a touch on every cell of a wall can be plotted" {
+  marks = List.filled(512 * 512, Mark { at_ms: 401, note: :touched })
+  rows = plot(Strip { first_ms: 1, levels: spike_at(0, 0), marks }, 10, 1)
+  expect rows.size == 1 + marks.size
+  expect rows[1..].all(row => row == "     touch")
+}
