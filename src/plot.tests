@@ -42,3 +42,25 @@ test "a touch on every cell of a wall can be plotted" {
   expect rows.size == 1 + marks.size
   expect rows[1..].all(row => row == "     touch")
 }
+
+// Few moments and few columns, so that labels collide, in any order of time.
+type Crowd = List<(u8, Note)> where it.size <= 40
+
+test "each label is drawn whole, under its moment, in the first row with room" (crowd: Crowd) {
+  columns = each(1, 4, 9, 32)
+  marks = crowd.map(((at, note)) => Mark { at_ms: 1 + Int(at) % 16, note })
+  var rows = List<Text>()
+  for count in 1..=marks.size {
+    (before, mark) = (rows, marks[count - 1])
+    if mark.note.source != :caller { continue }
+    strip = Strip { first_ms: 1, levels: List.filled(16, 0), marks: marks[..count] }
+    rows = label_rows(strip, :caller, columns)
+
+    column = ((mark.at_ms - 1) * columns / 16).clamp(0, max(columns - mark.note.label.size, 0))
+    row = before.find_where(text => text.size < column) else before.size
+    var expected = copy before
+    expected.grow_to(row + 1, "")
+    expected[row] = expected[row].pad_end(column) + mark.note.label
+    expect rows == expected
+  }
+}

@@ -1,6 +1,7 @@
-// Makes each of a heart's calls once for every spot of the README's largest grid. A job takes about
-// a second at most, and would take many minutes if a call's time grew with the calls before it.
-import glowheart { Cell, Heart, Leads, Spot }
+// Makes each of a heart's calls once for every spot of the README's largest grid, and shows strips
+// with as many marks. A job takes about a second at most, and would take many minutes if its time
+// grew with the square of its size.
+import glowheart { Cell, Heart, Leads, Spot, plot }
 import tasks
 
 const side = 1024
@@ -33,6 +34,21 @@ fn call_everywhere(take heart: Heart, call: Call) -> Heart {
   heart
 }
 
+// Touches and blocks each spot in turn, and scrolls and plots the strip for that. Time moves on
+// after every `batch` spots, so the marks may be spread out or all in one millisecond.
+fn show_marks(batch: Int) {
+  var heart = Heart.new(side, 1), strip = heart.advance(0)
+  for done in 0..side * side {
+    spot = Spot { x: done % side, y: 0 }
+    heart.touch(spot)
+    heart.block([spot])
+    if (done + 1) % batch == 0 { strip.extend(heart.advance(1)) }
+  }
+
+  strip.keep_last(side * side / 2)
+  for columns in [1, 78, 6 * strip.levels.size] { _ = plot(strip, columns) }
+}
+
 fn in_time<R: Copy + Owned, E: Copy>(name: Str, job: concurrent fn() -> R fails E) -> R {
   tasks.isolated(limits: tasks.Limits { cpu: :total(30s) }, job) catch tasks.StopReport(report) {
     panic("{name} was stopped: {report}")
@@ -43,5 +59,9 @@ fn main() {
   var heart = Heart.new(side, side)
   for call in Call.all {
     heart = in_time(call.name, () => call_everywhere(heart, call))
+  }
+
+  for batch in [1, side, side * side] {
+    in_time("marks in batches of {batch}", () => show_marks(batch))
   }
 }
