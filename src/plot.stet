@@ -46,6 +46,9 @@ fn braille(row: [u8]) -> Text {
 // Each source has rows of its own, and usually needs only one.
 fn label_rows(strip: Strip, source: Source, columns: Extent) -> List<Text> {
   var rows = List<Text>()
+
+  // For each column, the first row that may have room there. Rows only grow, so it never goes back.
+  var first_open = List.filled(columns, 0)
   for mark in strip.marks {
     if mark.note.source != source { continue }
     offset = mark.at_ms - strip.first_ms
@@ -53,11 +56,10 @@ fn label_rows(strip: Strip, source: Source, columns: Extent) -> List<Text> {
 
     label = mark.note.label
     column = max(min(offset * columns / strip.levels.size, columns - label.size), 0)
-    if edit rows.first_where(row => row.size < column) is some(row) {
-      row = row.pad_end(column) + label
-    } else {
-      rows.push(" ".repeat(column) + label)
-    }
+    edit row = first_open[column]
+    while row < rows.size and rows[row].size >= column { row += 1 }
+    if row == rows.size { rows.push("") }
+    rows[row] += " ".repeat(column - rows[row].size) + label
   }
 
   rows
