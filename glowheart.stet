@@ -79,6 +79,9 @@ pub type Heart {
   }
   // Only time and the pacer's own switches touch the pacer.
   claim every method except [advance, tick, start_pacer, stop_pacer] { @implant == old @implant }
+  // No other call starts a wave, or loses one that was asked for.
+  claim every method except [advance, tick, set_node, remove_node] { identical(@nodes, old @nodes) }
+  claim every method except [advance, tick, touch] { @touched == old @touched }
   // A call that fails has changed nothing.
   claim every method {
     if fails { identical(self, old self) }
@@ -94,6 +97,7 @@ data Node { interval_ms: Int, wait_ms: Int }
 pub fn Heart.new(width: Size, height: Size) -> Heart {
   claim result.width() == width and result.height() == height
   claim every spot: Spot { result.state(spot) == State {} }
+  claim every spot: Spot { not result.may_start_wave(spot) }
 
   Heart { tissue: Tissue.new(width, height) }
 }
@@ -182,13 +186,26 @@ pub fn Heart.touch(edit self, spot: Spot) fails OffGrid {
 // Has a cell fire by itself whenever it hasn't fired for one beat at this rate. So a slow node
 // stays quiet for as long as a faster one's waves reach it.
 pub fn Heart.set_node(edit self, spot: Spot, rate: Rate) fails OffGrid {
+  claim succeeds == @has_all([spot])
+  claim if succeeds { @nodes.has(spot) }
+  claim every other: Spot {
+    other == spot or @nodes.get(other) == (old @nodes).get(other)
+  }
+
   @check([spot])
   interval_ms = pacing.interval_ms(rate)
   wait_ms = min(@nodes.get(spot)?.wait_ms else interval_ms, interval_ms)
   @nodes[spot] = Node { interval_ms, wait_ms }
 }
 
-pub fn Heart.remove_node(edit self, spot: Spot) { @nodes.swap_remove(spot) }
+pub fn Heart.remove_node(edit self, spot: Spot) {
+  claim not @nodes.has(spot)
+  claim every other: Spot {
+    other == spot or @nodes.get(other) == (old @nodes).get(other)
+  }
+
+  @nodes.swap_remove(spot)
+}
 
 // Switches on a new pacer, in place of any other. Its waits start now.
 pub fn Heart.start_pacer(edit self, leads: Leads, settings: Settings = Settings {})
