@@ -88,7 +88,9 @@ A call with a spot that's off the grid, or with settings that contradict each ot
 | `av_delay_ms` | 160 | After a beat is sensed in the atrium, the ventricle has this long to follow before it's paced. |
 | `echo_ms` | 280 | For this long after the ventricle beats, a beat in the atrium is taken for an echo and isn't followed. The atrium's waiting period starts after that. |
 
-The strip marks `AS` and `VS` for a beat sensed in the atrium or the ventricle, `AP` and `VP` for a pulse, `AE` for an echo, and `AP?` and `VP?` for a pulse whose cell couldn't fire. It also marks each touch, each change to a block, and each switch of the pacer.
+The strip marks `AS` and `VS` for a beat sensed in the atrium or the ventricle, `AP` and `VP` for a pulse, `AE` for an echo, and `AP?` and `VP?` for a pulse whose cell couldn't fire. It also marks each call of `touch`, `block` and `unblock`, and each switch of the pacer.
+
+Starting a pacer counts as a beat on both leads, even over a running one. So its waits begin afresh, and a beat in the atrium within `echo_ms` is taken for an echo. **A pacer that's restarted more often than it beats never paces,** so if a knob changes its settings, call `start_pacer` once the knob has settled.
 
 ## Speed
 
@@ -99,18 +101,21 @@ The countdowns are bit-sliced, so a word updates 64 cells and a vector up to 512
 | The sample heart, 47 by 40 | 24 hours in 7.5 s | 0.6 µs |
 | 1024 by 1024, never still | 1 minute in 9.5 s | 0.3 ms |
 
+Nodes are updated one at a time, so more than about 100,000 of them can't keep up with real time.
+
 ## What's proved
 
 The proofs cover calls that return, and say nothing of one that panics.
 
 Of a Heart's cells, on a grid of any size (glowheart.stet, in the terms of src/terms.stet and src/state.stet):
-- A resting cell can't fire until its countdown ends. No call on a Heart changes a running countdown, except that it loses 1 each millisecond. A cell that fires goes on to its full rest.
+- A resting cell can't fire until its countdown ends. No call on a Heart changes a running countdown, except that it loses 1 each millisecond. A cell that fires goes on to its full rest, which is the new cell's if it's redrawn before that begins.
 - A pulse never crosses a block or a gap. If a quiet region has only blocks and gaps around it, and no touch, node or lead inside, it's still quiet after an `advance` of any length.
 - In each millisecond, a cell fires exactly when it's drawn, open and ready, and is reached by a touch, a node that's due, the pacer, or a drawn and open cell beside it that has just finished firing.
 - Drawing, erasing, blocking and unblocking change just the spots that they're given, and fail only for a spot that's off the grid. No other call but `advance` changes a cell, and `phase` reports each cell truly.
+- `set_node` and `remove_node` add or drop the node on just their spot. No other call but `touch` and `advance` changes the nodes or the touches that are waiting.
 - A call that fails has changed nothing.
 
-Of a pacer, for all settings and anything that its leads may hear, from the time it's switched on (proved.stet):
+Of a pacer, for all settings and anything that its leads may hear, from the time it's started, which counts as a beat on both leads (proved.stet):
 - It paces the atrium only after a full wait since the ventricle's last beat, with nothing sensed in that time but echoes, and at most once between two beats of the ventricle.
 - It paces the ventricle only after that has been silent for one beat at the base rate, or for the AV delay since a beat sensed in the atrium.
 - Neither pulse is late. Each comes as its wait runs out, or as soon after as the maximum rate allows, unless a beat calls it off first.
@@ -128,8 +133,9 @@ Of the clock: `advance(ms)` moves it on by `ms`, and returns a level for each of
 ## What's only tested
 
 - The rules above that begin "in each millisecond" are proved of one tick. That `advance` strings ticks together and does nothing else is tested, against a plain model of a whole Heart. So is that the show is the same however its time is cut into calls.
-- The pacer's proofs are about one pacer. The maximum rate is tested while pacers are swapped.
+- The pacer's proofs are about one pacer, so they don't limit a pause that spans a restart. The maximum rate is tested while pacers are swapped.
 - When a node is due, the marks for what the caller does, the lamps' brightness and each chamber's count of busy cells are compared with plain models.
-- Chamber movements, the strip's line, its labels, scrolling and plot, and the sample heart have example tests.
+- Where a plot puts its labels is tested on generated marks. Chamber movements, the strip's line, scrolling, the rest of the plot and the sample heart have example tests.
+- test/wall.stet checks that a million calls, or a plot of two million marks, take seconds and not minutes.
 
-Indexes and sums that aren't proved are checked at run time. It's a panic to read a frame off its grid, or to extend a strip with one that doesn't come right after it.
+Indexes and sums that aren't proved are checked at run time. It's a panic to pass a rate outside 1 to 60,000 or a cell's time outside its range, to read a frame off its grid, or to extend a strip with one that doesn't come right after it.

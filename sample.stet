@@ -65,8 +65,8 @@ pub const av_node: List<Spot> = spots_of(drawing, 'n')
 pub const right_bundle: List<Spot> = spots_of(drawing, 'r')
 pub const left_bundle: List<Spot> = spots_of(drawing, 'l')
 
-// Returns a healthy heart with no pacer. It beats 72 times a minute, and if no wave gets through
-// to its ventricles, they beat 32 times a minute by themselves.
+// Returns a healthy heart with no pacer. It beats 72 times a minute, and if its AV node is blocked,
+// its ventricles beat 32 times a minute by themselves. With both bundles blocked, they stop.
 pub fn heart() -> Heart {
   lines = drawing.lines()
   var heart = Heart.new(lines.map(line => line.size).max() else 0, lines.size)
