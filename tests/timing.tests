@@ -1,0 +1,28 @@
+// What a visitor sees on the sample heart, as the pacer's settings vary.
+import glowheart { Heart, Settings }
+import ../sample
+
+// Runs the heart up to a time, and lists its marks.
+fn story(edit heart: Heart, until: Int) -> Text {
+  marks = heart.advance(until - heart.now_ms).marks
+  marks.map(mark => "{mark.note.label} {mark.at_ms}").join(", ")
+}
+
+fn labels(edit heart: Heart, ms: Size) -> List<Str> {
+  Set.of(heart.advance(ms).marks.map(mark => mark.note.label)).keys().sorted()
+}
+
+fn without_sinus_node(settings: Settings) -> Heart {
+  var heart = sample.heart()
+  heart.remove_node(sample.sinus_node)
+  heart.start_pacer(sample.leads, settings)
+  heart
+}
+
+test "a heart that's paced at 110 recovers from a touch on the ventricle" {
+  var heart = without_sinus_node(Settings { base_rate: 110 })
+  _ = heart.advance(100)
+  heart.touch(sample.leads.ventricle)
+  expect story(edit heart, 1000) == "touch 101, VS 101, AE 252, AP 752, VS 902"
+  expect labels(edit heart, 10_000) == ["AP", "VS"]
+}
