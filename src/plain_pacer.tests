@@ -42,12 +42,11 @@ fn PlainPacer.ventricle_event(self, heard: Heard) -> Event? {
   if heard.ventricle { return :sensed }
 
   start = latest(@ventricle)
-  has_paused = @now - start >= beat_ms(@settings.base_rate)
   is_behind = @atrium.any(beat => {
-    beat.at > start and beat.event == :sensed and @now - beat.at >= @settings.av_delay_ms
+    beat.at > start and beat.event != :echo and @now - beat.at >= @settings.av_delay_ms
   })
 
-  if (has_paused or is_behind) and @is_slow_enough(@ventricle) { :paced } else { none }
+  if is_behind and @is_slow_enough(@ventricle) { :paced } else { none }
 }
 
 fn PlainPacer.is_slow_enough(self, beats: [Beat]) -> Bool {

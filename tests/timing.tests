@@ -26,3 +26,14 @@ test "a heart that's paced at 110 recovers from a touch on the ventricle" {
   expect story(edit heart, 1000) == "touch 101, VS 101, AE 252, AP 752, VS 902"
   expect labels(edit heart, 10_000) == ["AP", "VS"]
 }
+
+// These are above the escape node's rate, and below the usual maximum.
+type PacedRate = Int where 40 <= it < 120
+
+test "no touch leaves a paced heart beating backward" (base_rate: PacedRate, at: u16) {
+  var heart = without_sinus_node(Settings { base_rate })
+  _ = heart.advance(at % 3000)
+  heart.touch(each(sample.leads.atrium, sample.leads.ventricle))
+  _ = heart.advance(3000)
+  expect labels(edit heart, 2000) == ["AP", "VS"]
+}
