@@ -132,7 +132,7 @@ test "starting a pacer over a running one takes the new settings and leads, and 
   heart.start_pacer(ends)
   _ = heart.advance(800)
   heart.start_pacer(Leads { atrium: middle, ventricle: left_end }, Settings { base_rate: 100 })
-  expect story(heart.advance(600)) == "on 801, AP? 1300, VP 1400"
+  expect story(heart.advance(660)) == "on 801, AP? 1300, VP 1460"
   expect heart.phase(left_end) == :firing(1) and heart.phase(right_end) == :ready
 }
 

@@ -6,7 +6,7 @@ pub const minute_ms = 60_000
 pub type Rate = Int where 1 <= it <= minute_ms
 
 pub data Settings {
-  // The pacer doesn't let the ventricle beat more slowly than this.
+  // A heart that doesn't beat by itself is paced at this rate.
   base_rate: Rate = 60,
   // A lead's pulse never follows the last beat there more quickly than this.
   max_rate: Rate = 120,
@@ -38,6 +38,14 @@ pub type Event = sensed | echo | paced
 
 pub data Response { atrium: Event?, ventricle: Event? }
 
+// How many milliseconds have passed since the beats that the waits count from.
+data Ages {
+  ventricle: Int = 0,
+  atrium_or_echo: Int = 0,
+  // The atrium's first beat after the ventricle's last, leaving out echoes.
+  unanswered: Int? = none,
+}
+
 pub type Pacer {
   pub readonly settings: Settings,
   // One beat at the base rate, and one at the maximum rate.
@@ -50,6 +58,7 @@ pub type Pacer {
   pub readonly atrium_hold: Int,
   pub readonly ventricle_hold: Int,
   pub readonly echo_left: Int,
+  ages: Ages,
 }
   claim @slowest_ms == interval_ms(@settings.base_rate)
   claim @fastest_ms == interval_ms(@settings.max_rate) and 1 <= @fastest_ms <= @slowest_ms
@@ -74,16 +83,31 @@ pub fn Pacer.new(settings: Settings) -> Pacer fails BadSettings {
   if settings.echo_ms < 0 { fail :negative_echo }
   if settings.echo_ms >= slowest_ms - settings.av_delay_ms { fail :waits_too_long }
 
-  fastest_ms = interval_ms(settings.max_rate)
+  timed(settings, slowest_ms, interval_ms(settings.max_rate), Ages {})
+}
+
+// Works out every countdown from the beats so far.
+inline fn timed(settings: Settings, slowest_ms: Int, fastest_ms: Int, ages: Ages) -> Pacer {
+  av_delay_ms = settings.av_delay_ms
+  atrium_hold = max(fastest_ms - ages.atrium_or_echo, 0)
+  ventricle_hold = max(fastest_ms - ages.ventricle, 0)
+  (atrium_wait, ventricle_wait) = if ages.unanswered is some(age) {
+    (0, max(av_delay_ms - age, ventricle_hold))
+  } else {
+    wait = max(slowest_ms - av_delay_ms - ages.ventricle, atrium_hold)
+    (wait, max(wait + av_delay_ms, ventricle_hold))
+  }
+
   Pacer {
     settings,
     slowest_ms,
     fastest_ms,
-    atrium_wait: max(slowest_ms - settings.av_delay_ms, fastest_ms),
-    ventricle_wait: slowest_ms,
-    atrium_hold: fastest_ms,
-    ventricle_hold: fastest_ms,
-    echo_left: settings.echo_ms,
+    atrium_wait,
+    ventricle_wait,
+    atrium_hold,
+    ventricle_hold,
+    echo_left: max(settings.echo_ms - ages.ventricle, 0),
+    ages,
   }
 }
 
@@ -98,40 +122,33 @@ pub fn interval_ms(rate: Rate) -> Int {
 pub fn Pacer.tick(edit self, heard: Heard) -> Response {
   claim never allocates
 
-  is_echo = @echo_left > 0
-  atrium_is_due = @atrium_wait == 1
-  ventricle_is_due = @ventricle_wait == 1
-  @atrium_wait = counted_down(@atrium_wait)
-  @ventricle_wait = counted_down(@ventricle_wait)
-  @atrium_hold = counted_down(@atrium_hold)
-  @ventricle_hold = counted_down(@ventricle_hold)
-  @echo_left = counted_down(@echo_left)
-
   var response = Response { atrium: none, ventricle: none }
-  if heard.atrium and is_echo {
-    response.atrium = :echo
-    @atrium_wait = max(@atrium_wait, @fastest_ms)
-  } else if heard.atrium {
-    response.atrium = :sensed
-    @atrium_wait = 0
-    @ventricle_wait = min(@ventricle_wait, max(@settings.av_delay_ms, @ventricle_hold))
-  } else if atrium_is_due and not heard.ventricle {
+  if heard.atrium {
+    response.atrium = if @echo_left > 0 { :echo } else { :sensed }
+  } else if @atrium_wait == 1 and not heard.ventricle {
     response.atrium = :paced
   }
 
-  if response.atrium is not none { @atrium_hold = @fastest_ms }
-
-  if heard.ventricle or ventricle_is_due {
-    response.ventricle = if heard.ventricle { :sensed } else { :paced }
-    @atrium_wait = max(@slowest_ms - @settings.av_delay_ms, @atrium_hold)
-    @ventricle_wait = @slowest_ms
-    @ventricle_hold = @fastest_ms
-    @echo_left = @settings.echo_ms
+  if heard.ventricle {
+    response.ventricle = :sensed
+  } else if @ventricle_wait == 1 {
+    response.ventricle = :paced
   }
 
+  self = timed(@settings, @slowest_ms, @fastest_ms, @ages.after(response))
   response
 }
 
-fn counted_down(left: Int) -> Int {
-  if left > 0 { left - 1 } else { 0 }
+// If both leads beat in one millisecond, the ventricle has answered the atrium.
+fn Ages.after(self, response: Response) -> Ages {
+  has_atrium_beaten = response.atrium is some(:sensed | :paced)
+  Ages {
+    ventricle: if response.ventricle is none { @ventricle + 1 } else { 0 },
+    atrium_or_echo: if response.atrium is none { @atrium_or_echo + 1 } else { 0 },
+    unanswered: match @unanswered {
+      _ if response.ventricle is not none => none
+      some(age) => age + 1
+      none => if has_atrium_beaten { 0 } else { none }
+    },
+  }
 }

@@ -42,9 +42,9 @@ test "an echo isn't followed" {
   expect story(usual, [281], [], 1000) == "A sensed 281, V paced 500"
 }
 
-test "the atrium's pulse is held back if it would come too soon after an echo" {
-  expect story(Settings { max_rate: 100 }, [280], [], 1000)
-    == "A echo 280, A paced 880, V paced 1000"
+test "a pulse too soon after an echo is held back, and the ventricle waits for it" {
+  expect story(Settings { max_rate: 100 }, [280], [], 1100)
+    == "A echo 280, A paced 880, V paced 1040"
 }
 
 test "the atrium gets one pulse a heartbeat, even if the AV delay has room for more" {
