@@ -37,3 +37,17 @@ test "no touch leaves a paced heart beating backward" (base_rate: PacedRate, at:
   _ = heart.advance(3000)
   expect labels(edit heart, 2000) == ["AP", "VS"]
 }
+
+test "a long AV delay doesn't raise the paced rate" {
+  var heart = without_sinus_node(Settings { av_delay_ms: 300 })
+  expect story(edit heart, 2500) == "on 1, AP 1000, VS 1150, AP 2000, VS 2150"
+  heart.block(sample.av_node)
+  expect story(edit heart, 4500) == "block 2501, AP 3000, VP 3300, AP 4000, VP 4300"
+}
+
+test "a healthy heart is left alone, even with a very long AV delay" {
+  var heart = sample.heart()
+  heart.start_pacer(sample.leads, Settings { av_delay_ms: 700 })
+  expect story(edit heart, 2000) == "on 1, AS 846, VS 988, AS 1680, VS 1822"
+  expect labels(edit heart, 10_000) == ["AS", "VS"]
+}
