@@ -31,6 +31,7 @@ fn PlainPacer.atrium_event(self, heard: Heard) -> Event? {
 
   has_beaten = @atrium.any(beat => beat.at > start and beat.event != :echo)
   has_waited = @now - start >= beat_ms(@settings.base_rate) - @settings.av_delay_ms
+    and @atrium.all(beat => beat.event == :echo or @now - beat.at >= beat_ms(@settings.base_rate))
   if has_waited and not has_beaten and not heard.ventricle and @is_slow_enough(@atrium) {
     return :paced
   }

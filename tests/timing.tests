@@ -51,3 +51,11 @@ test "a healthy heart is left alone, even with a very long AV delay" {
   expect story(edit heart, 2000) == "on 1, AS 846, VS 988, AS 1680, VS 1822"
   expect labels(edit heart, 10_000) == ["AS", "VS"]
 }
+
+test "a heart is paced at the base rate, whatever the AV delay" (base_rate: PacedRate, delay: u16) {
+  beat_ms = 60_000.ceil_div(base_rate)
+  av_delay_ms = 1 + Int(delay) % (beat_ms - Settings {}.echo_ms - 1)
+  var heart = without_sinus_node(Settings { base_rate, av_delay_ms })
+  pulses = heart.advance(5 * beat_ms).marks.filter(mark => mark.note == :atrium_paced)
+  expect pulses.map(mark => mark.at_ms) == List.filled_by(5, i => (i + 1) * beat_ms)
+}
