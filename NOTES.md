@@ -4,7 +4,6 @@
 - SPEC.md doesn't say whether the maximum rate counts each lead's pulses or both together. It's taken per lead, as on a real pacer, where one heartbeat may need a pulse in the atrium and then one in the ventricle.
 - Nor does it say which sensed beats call off which pulse. A beat in the ventricle restarts both waits. A beat in the atrium calls off only the atrium's pulse, since the ventricle may still miss its beat. One that's taken for an echo calls off neither.
 - **Should a change of settings keep the pacer's timers?** The only way to change one is `start_pacer`, which starts full waits and drops a pulse that was on its way. On the sample heart with its AV node blocked and no escape node, one change left the ventricle still for 1.7 s at a base rate of 60. A knob that sent a change every 200 ms stopped it for the whole 10 s, and every beat of the atrium was marked as an echo. The alternative is to keep counting from the last beats whenever the leads stay put.
-- **May the pacer drive the heart above its base rate?** It does, since the atrium's wait counts from the ventricle's beat, which may come sooner than the AV delay. At a base rate of 60, the sample heart with no sinus node beats 61 times a minute, or 71 with an AV delay of 300 ms. With 700 ms, even a healthy heart is driven at the maximum rate. The alternative is to count that wait from the atrium's own last beat.
 
 ## Rules that must always hold
 1. A resting cell never fires until its countdown ends, whatever is drawn, blocked or paced meanwhile.
@@ -12,8 +11,9 @@
 3. The pacer sends a pulse only when its waiting period has run out without a sensed beat, and the atrium gets at most one in a heartbeat.
 4. The pacer never exceeds its maximum rate.
 5. While the settings stay the same, the ventricle never waits longer than the AV delay plus the longer of these: one beat at the base rate, or the echo time and one beat at the maximum rate.
-6. Lamps, chambers, pacer and strip share one clock, so the show is the same however its time is cut into calls.
-7. The strip's marks are true: a pulse is marked as lost just when its cell couldn't fire.
+6. The atrium is never paced sooner than one beat at the base rate after its last beat that wasn't an echo.
+7. Lamps, chambers, pacer and strip share one clock, so the show is the same however its time is cut into calls.
+8. The strip's marks are true: a pulse is marked as lost just when its cell couldn't fire.
 
 ## Other rules
 - A rate's beat is rounded up to a whole millisecond, so rounding may slow it by a hair, and never speeds it up.

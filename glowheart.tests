@@ -90,7 +90,7 @@ fn story(strip: Strip) -> Text {
 test "the pacer hears the wave that its pulse starts, but not the pulse" {
   var heart = strand()
   heart.start_pacer(ends)
-  expect story(heart.advance(1700)) == "on 1, AP 840, VS 844, AP 1684, VS 1688"
+  expect story(heart.advance(2100)) == "on 1, AP 1000, VS 1004, AP 2000, VS 2004"
 }
 
 test "the pacer bridges a blocked pathway, and stands back once it's open" {
@@ -110,7 +110,7 @@ test "a pulse into a cell that can't fire is marked as lost" {
   var heart = strand()
   heart.start_pacer(ends)
   heart.block([left_end, right_end])
-  expect story(heart.advance(1000)) == "on 1, block 1, AP? 840, VP? 1000"
+  expect story(heart.advance(1160)) == "on 1, block 1, AP? 1000, VP? 1160"
 }
 
 test "a pulse into a resting cell is marked as lost, and doesn't disturb its rest" {
@@ -121,9 +121,9 @@ test "a pulse into a resting cell is marked as lost, and doesn't disturb its res
   heart.touch(right_end)
   _ = heart.advance(10)
   heart.start_pacer(ends, Settings { base_rate: 150, max_rate: 300, av_delay_ms: 100, echo_ms: 0 })
-  expect story(heart.advance(400)) == "on 11, AP? 310, VP? 410"
-  expect heart.phase(left_end) == :resting(103) and heart.phase(right_end) == :resting(103)
-  expect story(heart.advance(400)) == "AP 710, VP 810"
+  expect story(heart.advance(500)) == "on 11, AP? 410, VP? 510"
+  expect heart.phase(left_end) == :resting(3) and heart.phase(right_end) == :resting(3)
+  expect story(heart.advance(400)) == "AP 810, VP 910"
 }
 
 test "starting a pacer over a running one takes the new settings and leads, and waits afresh" {
@@ -132,23 +132,23 @@ test "starting a pacer over a running one takes the new settings and leads, and 
   heart.start_pacer(ends)
   _ = heart.advance(800)
   heart.start_pacer(Leads { atrium: middle, ventricle: left_end }, Settings { base_rate: 100 })
-  expect story(heart.advance(660)) == "on 801, AP? 1300, VP 1460"
+  expect story(heart.advance(760)) == "on 801, AP? 1400, VP 1560"
   expect heart.phase(left_end) == :firing(1) and heart.phase(right_end) == :ready
 }
 
 test "a paced beat restarts the node under the lead" {
   var heart = strand()
-  heart.set_node(left_end, 60)
+  heart.set_node(left_end, 50)
   heart.start_pacer(ends)
-  expect firing_times(edit heart, left_end, 2000) == [840, 1684]
+  expect firing_times(edit heart, left_end, 2000) == [1000, 2000]
 }
 
 test "a touch at the last moment calls the pulse off" {
   var heart = strand()
   heart.start_pacer(ends)
-  _ = heart.advance(839)
+  _ = heart.advance(999)
   heart.touch(left_end)
-  expect story(heart.advance(10)) == "touch 840, AS 840, VS 844"
+  expect story(heart.advance(10)) == "touch 1000, AS 1000, VS 1004"
 }
 
 test "bad settings or leads leave the old pacer running" {
@@ -157,7 +157,7 @@ test "bad settings or leads leave the old pacer running" {
   _ = heart.advance(100)
   expect heart.start_pacer(ends, Settings { max_rate: 30 }) fails BadSettings.max_rate_too_low
   expect heart.start_pacer(Leads { atrium: middle, ventricle: middle }) fails LeadsTogether {}
-  expect heart.pacer()?.ventricle_wait == 900
+  expect heart.pacer()?.ventricle_wait == 1060
 }
 
 test "a chamber squeezes smoothly while its cells are busy, and then relaxes" {

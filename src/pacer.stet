@@ -41,8 +41,10 @@ pub data Response { atrium: Event?, ventricle: Event? }
 // How many milliseconds have passed since the beats that the waits count from.
 data Ages {
   ventricle: Int = 0,
+  atrium: Int = 0,
+  // This is the only one that an echo restarts.
   atrium_or_echo: Int = 0,
-  // The atrium's first beat after the ventricle's last, leaving out echoes.
+  // The atrium's first beat after the ventricle's last.
   unanswered: Int? = none,
 }
 
@@ -94,7 +96,8 @@ inline fn timed(settings: Settings, slowest_ms: Int, fastest_ms: Int, ages: Ages
   (atrium_wait, ventricle_wait) = if ages.unanswered is some(age) {
     (0, max(av_delay_ms - age, ventricle_hold))
   } else {
-    wait = max(slowest_ms - av_delay_ms - ages.ventricle, atrium_hold)
+    at_base_rate = max(slowest_ms - ages.atrium, slowest_ms - av_delay_ms - ages.ventricle)
+    wait = max(at_base_rate, atrium_hold)
     (wait, max(wait + av_delay_ms, ventricle_hold))
   }
 
@@ -144,6 +147,7 @@ fn Ages.after(self, response: Response) -> Ages {
   has_atrium_beaten = response.atrium is some(:sensed | :paced)
   Ages {
     ventricle: if response.ventricle is none { @ventricle + 1 } else { 0 },
+    atrium: if has_atrium_beaten { 0 } else { @atrium + 1 },
     atrium_or_echo: if response.atrium is none { @atrium_or_echo + 1 } else { 0 },
     unanswered: match @unanswered {
       _ if response.ventricle is not none => none

@@ -16,12 +16,12 @@ fn story(settings: Settings, atrium: [Int], ventricle: [Int], until: Int) -> Tex
 const usual = Settings {}
 
 test "a silent heart is paced in both places at the base rate" {
-  expect story(usual, [], [], 2000) == "A paced 840, V paced 1000, A paced 1840, V paced 2000"
+  expect story(usual, [], [], 2160) == "A paced 1000, V paced 1160, A paced 2000, V paced 2160"
 }
 
 test "a heart that beats in time is left alone, even at the last moment" {
-  expect story(usual, [600, 1540], [700, 1700], 2000)
-    == "A sensed 600, V sensed 700, A sensed 1540, V sensed 1700"
+  expect story(usual, [600, 1600], [700, 1760], 2000)
+    == "A sensed 600, V sensed 700, A sensed 1600, V sensed 1760"
 }
 
 test "the ventricle is paced when it doesn't follow the atrium" {
@@ -34,22 +34,22 @@ test "a fast atrium is followed no faster than the maximum rate" {
 }
 
 test "a beat in the ventricle restarts both waits" {
-  expect story(usual, [], [840], 1840) == "V sensed 840, A paced 1680, V paced 1840"
+  expect story(usual, [], [1000], 2000) == "V sensed 1000, A paced 1840, V paced 2000"
 }
 
 test "an echo isn't followed" {
-  expect story(usual, [280], [], 1000) == "A echo 280, A paced 840, V paced 1000"
+  expect story(usual, [280], [], 1160) == "A echo 280, A paced 1000, V paced 1160"
   expect story(usual, [281], [], 1000) == "A sensed 281, V paced 500"
 }
 
 test "a pulse too soon after an echo is held back, and the ventricle waits for it" {
-  expect story(Settings { max_rate: 100 }, [280], [], 1100)
-    == "A echo 280, A paced 880, V paced 1040"
+  expect story(Settings { max_rate: 75 }, [280], [], 1240)
+    == "A echo 280, A paced 1080, V paced 1240"
 }
 
 test "the atrium gets one pulse a heartbeat, even if the AV delay has room for more" {
-  expect story(Settings { max_rate: 300, av_delay_ms: 500 }, [], [], 2000)
-    == "A paced 500, V paced 1000, A paced 1500, V paced 2000"
+  expect story(Settings { max_rate: 300, av_delay_ms: 500 }, [], [], 2500)
+    == "A paced 1000, V paced 1500, A paced 2000, V paced 2500"
 }
 
 test "the ventricle is paced just as the AV delay runs out, however long that is" {

@@ -23,7 +23,7 @@ test "a heart that's paced at 110 recovers from a touch on the ventricle" {
   var heart = without_sinus_node(Settings { base_rate: 110 })
   _ = heart.advance(100)
   heart.touch(sample.leads.ventricle)
-  expect story(edit heart, 1000) == "touch 101, VS 101, AE 252, AP 752, VS 902"
+  expect story(edit heart, 1500) == "touch 101, VS 101, AE 252, AP 752, VS 902, AP 1298, VS 1448"
   expect labels(edit heart, 10_000) == ["AP", "VS"]
 }
 
