@@ -1,11 +1,14 @@
 // What a visitor sees on the sample heart, as the pacer's settings vary.
-import glowheart { Heart, Settings }
+import glowheart { Heart, Mark, Settings }
 import ../sample
+
+fn listed(marks: [Mark]) -> Text {
+  marks.map(mark => "{mark.note.label} {mark.at_ms}").join(", ")
+}
 
 // Runs the heart up to a time, and lists its marks.
 fn story(edit heart: Heart, until: Int) -> Text {
-  marks = heart.advance(until - heart.now_ms).marks
-  marks.map(mark => "{mark.note.label} {mark.at_ms}").join(", ")
+  listed(heart.advance(until - heart.now_ms).marks)
 }
 
 fn labels(edit heart: Heart, ms: Size) -> List<Str> {
@@ -58,4 +61,20 @@ test "a heart is paced at the base rate, whatever the AV delay" (base_rate: Pace
   var heart = without_sinus_node(Settings { base_rate, av_delay_ms })
   pulses = heart.advance(5 * beat_ms).marks.filter(mark => mark.note == :atrium_paced)
   expect pulses.map(mark => mark.at_ms) == List.filled_by(5, i => (i + 1) * beat_ms)
+}
+
+test "pacing carries on while a knob keeps sending the settings" {
+  var heart = sample.heart()
+  heart.block(sample.av_node)
+  heart.remove_node(sample.escape_node)
+  heart.start_pacer(sample.leads)
+  var strip = heart.advance(3000)
+  for _ in 0..50 {
+    heart.start_pacer(sample.leads)
+    strip.extend(heart.advance(200))
+  }
+
+  expect listed(strip.marks.filter(mark => mark.note.source != :caller))
+    == List.filled_by(15, i => "AS {846 + 834 * i}, VP {1006 + 834 * i}").join(", ")
+  expect strip.marks.count(mark => mark.note.label == "set") == 50
 }
