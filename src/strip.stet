@@ -16,6 +16,7 @@ pub table Note         | label: Str | source: Source {
   unblocked            | "open"     | :caller
   pacer_on             | "on"       | :caller
   pacer_off            | "off"      | :caller
+  pacer_set            | "set"      | :caller
 }
 
 pub data Mark { at_ms: Int, note: Note }

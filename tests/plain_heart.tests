@@ -1,5 +1,5 @@
 // A whole Heart against a slow model of it, while every call is made at random.
-import glowheart { Cell, Chamber, Heard, Heart, Leads, Mark, Note, Spot, spots_of }
+import glowheart { Cell, Chamber, Heard, Heart, Leads, Mark, Note, Settings, Spot, spots_of }
 import random
 import ../src/plain { PlainTissue }
 import ../src/plain_pacer { PlainPacer, any_settings, beat_ms }
@@ -69,7 +69,7 @@ fn any_cell(edit rng: random.Rng) -> Cell {
 fn meddle(edit heart: Heart, edit model: PlainHeart, edit rng: random.Rng) {
   spot = any_spot(edit rng)
   spots = List.filled_by(rng.below(3), _ => any_spot(edit rng))
-  match rng.below(16) {
+  match rng.below(19) {
     0 => {
       heart.block(spots)
       for blocked in spots { model.tissue.set_blocked(blocked, true) }
@@ -111,18 +111,29 @@ fn meddle(edit heart: Heart, edit model: PlainHeart, edit rng: random.Rng) {
       heart.stop_pacer()
       if model.implant.take() is not none { model.notes.push(:pacer_off) }
     }
-    else => {
+    14 | 15 => {
       leads = Leads { atrium: spot, ventricle: any_spot(edit rng) }
-      settings = any_settings(edit rng, 1000)
-      if leads.atrium == leads.ventricle {
-        expect heart.start_pacer(leads, settings) fails glowheart.LeadsTogether {}
-        return
-      }
-
-      heart.start_pacer(leads, settings)
-      model.implant = (PlainPacer { settings }, leads)
-      model.notes.push(:pacer_on)
+      start_pacer(edit heart, edit model, leads, any_settings(edit rng, 1000))
     }
+    else => if model.implant is some((_, leads)) {
+      start_pacer(edit heart, edit model, leads, any_settings(edit rng, 1000))
+    }
+  }
+}
+
+fn start_pacer(edit heart: Heart, edit model: PlainHeart, leads: Leads, settings: Settings) {
+  if leads.atrium == leads.ventricle {
+    expect heart.start_pacer(leads, settings) fails glowheart.LeadsTogether {}
+    return
+  }
+
+  heart.start_pacer(leads, settings)
+  if edit model.implant is some(implant) and implant.1 == leads {
+    implant.0.settings = settings
+    model.notes.push(:pacer_set)
+  } else {
+    model.implant = (PlainPacer { settings }, leads)
+    model.notes.push(:pacer_on)
   }
 }
 

@@ -70,6 +70,19 @@ test "pulses keep to the maximum rate, even as the pacer is switched off and on"
   }
 }
 
+test "sending the same settings again changes nothing but the caller's marks" (seed: u32) {
+  var rng = random.new(seed), heart = any_heart(edit rng)
+  for _ in 0..80 {
+    meddle(edit heart, edit rng)
+    var turned = copy heart
+    turned.start_pacer(leads, settings)
+    var strip = turned.advance(1 + rng.below(30))
+    strip.marks.retain(mark => mark.note != :pacer_set)
+    expect strip == heart.advance(strip.levels.size)
+    expect turned == heart
+  }
+}
+
 test "the show is the same however the time between visitors is cut into calls" (seed: u32) {
   var rng = random.new(seed), heart = any_heart(edit rng)
   for _ in 0..30 {
