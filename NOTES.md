@@ -8,8 +8,8 @@
 ## Rules that must always hold
 1. A resting cell never fires until its countdown ends, whatever is drawn, blocked or paced meanwhile.
 2. A pulse only moves from a cell to one beside it, and never through a blocked cell or a gap.
-3. The pacer sends a pulse only when its waiting period has run out without a sensed beat, and the atrium gets at most one in a heartbeat.
-4. The pacer never exceeds its maximum rate.
+3. No pulse comes before it's due or after, by the settings in force, however often they change. So sending the same settings again moves no pulse. The atrium gets at most one in a heartbeat.
+4. Neither lead's pulses ever exceed the maximum rate that's in force.
 5. While the settings stay the same, the ventricle never waits longer than the AV delay plus the longer of these: one beat at the base rate, or the echo time and one beat at the maximum rate.
 6. The atrium is never paced sooner than one beat at the base rate after its last beat that wasn't an echo.
 7. Lamps, chambers, pacer and strip share one clock, so the show is the same however its time is cut into calls.

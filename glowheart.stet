@@ -207,7 +207,8 @@ pub fn Heart.remove_node(edit self, spot: Spot) {
   @nodes.swap_remove(spot)
 }
 
-// Switches on a new pacer, in place of any other. Its waits start now.
+// If the pacer is running on these leads, this only changes its settings. Otherwise it begins
+// afresh, which counts as a beat on both leads.
 pub fn Heart.start_pacer(edit self, leads: Leads, settings: Settings = Settings {})
     fails OffGrid | LeadsTogether | BadSettings {
   claim succeeds
@@ -215,13 +216,22 @@ pub fn Heart.start_pacer(edit self, leads: Leads, settings: Settings = Settings 
       and leads.atrium != leads.ventricle
       and Pacer.new(settings) succeeds)
   claim if succeeds {
-    @implant is some(implant) and implant.leads == leads and implant.pacer == Pacer.new(settings)
+    @implant is some(implant) and implant.leads == leads and match (old self).pacer_on(leads) {
+      some(running) =>
+        is_set_from(implant.pacer, running, settings) and @notes == old @notes + [Note.pacer_set]
+      none => implant.pacer == Pacer.new(settings) and @notes == old @notes + [Note.pacer_on]
+    }
   }
 
   @check([leads.atrium, leads.ventricle])
   if leads.atrium == leads.ventricle { fail LeadsTogether {} }
-  @implant = Implant { pacer: Pacer.new(settings), leads }
-  @notes.push(:pacer_on)
+  if edit @implant is some(implant) and implant.leads == leads {
+    implant.pacer.set(settings)
+    @notes.push(:pacer_set)
+  } else {
+    @implant = Implant { pacer: Pacer.new(settings), leads }
+    @notes.push(:pacer_on)
+  }
 }
 
 pub fn Heart.stop_pacer(edit self) {

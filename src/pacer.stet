@@ -88,16 +88,23 @@ pub fn Pacer.new(settings: Settings) -> Pacer fails BadSettings {
   timed(settings, slowest_ms, interval_ms(settings.max_rate), Ages {})
 }
 
-// Works out every countdown from the beats so far.
+// Changes the settings from the next millisecond. The waits still count from the same beats.
+pub fn Pacer.set(edit self, settings: Settings) fails BadSettings {
+  checked = Pacer.new(settings)
+  self = timed(settings, checked.slowest_ms, checked.fastest_ms, @ages)
+}
+
+// Works out every countdown from the beats so far. A pulse that new settings have made overdue is
+// due in the next millisecond.
 inline fn timed(settings: Settings, slowest_ms: Int, fastest_ms: Int, ages: Ages) -> Pacer {
   av_delay_ms = settings.av_delay_ms
   atrium_hold = max(fastest_ms - ages.atrium_or_echo, 0)
   ventricle_hold = max(fastest_ms - ages.ventricle, 0)
   (atrium_wait, ventricle_wait) = if ages.unanswered is some(age) {
-    (0, max(av_delay_ms - age, ventricle_hold))
+    (0, max(max(av_delay_ms - age, ventricle_hold), 1))
   } else {
     at_base_rate = max(slowest_ms - ages.atrium, slowest_ms - av_delay_ms - ages.ventricle)
-    wait = max(at_base_rate, atrium_hold)
+    wait = max(max(at_base_rate, atrium_hold), 1)
     (wait, max(wait + av_delay_ms, ventricle_hold))
   }
 

@@ -68,7 +68,13 @@ test "a pacer agrees with a plain model, whatever its settings" (seed: u32) {
     beat_ms = plain_pacer.beat_ms(settings.base_rate)
     atrium_gap = 1 + rng.below(3 * beat_ms)
     ventricle_gap = 1 + rng.below(6 * beat_ms)
+    knob_gap = [3, beat_ms, 20 * beat_ms][rng.below(3)]
     for _ in 0..max(4 * beat_ms, 500) {
+      if rng.below(knob_gap) == 0 {
+        model.settings = any_settings(edit rng, lowest_rate)
+        pacer.set(model.settings)
+      }
+
       heard = Heard { atrium: rng.below(atrium_gap) == 0, ventricle: rng.below(ventricle_gap) == 0 }
       expect pacer.tick(heard) == model.tick(heard)
     }

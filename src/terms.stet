@@ -49,6 +49,18 @@ spec fn Heart.has_lead(self, spot: Spot) -> Bool {
   @implant is some(implant) and (implant.leads.atrium == spot or implant.leads.ventricle == spot)
 }
 
+// The pacer, if it's running on just these leads.
+spec fn Heart.pacer_on(self, leads: Leads) -> Pacer? {
+  if @implant is some(implant) and implant.leads == leads { implant.pacer } else { none }
+}
+
+// Says whether `after` is what `Pacer.set` makes of `before`.
+spec fn is_set_from(after: Pacer, before: Pacer, settings: Settings) -> Bool {
+  var pacer = before
+  pacer.set(settings) catch _ { return false }
+  after == pacer
+}
+
 // The cell in the next millisecond, before the pacer has had its turn.
 spec fn Heart.unpaced(self, spot: Spot) -> State {
   @state(spot)
