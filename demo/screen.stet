@@ -58,8 +58,9 @@ fn instruments(heart: Heart, strip: Strip) -> List<Text> {
     Chamber.all.map(chamber => bar(chamber.name.replace("_", " "), heart.squeeze(chamber), 1000))
   rows.push("")
   if heart.pacer() is some(pacer) {
-    rows.push(bar("atrium's wait", pacer.atrium_wait, pacer.slowest_ms))
-    rows.push(bar("ventricle's wait", pacer.ventricle_wait, pacer.slowest_ms))
+    longest_ms = pacer.slowest_ms + max(pacer.settings.av_delay_ms, pacer.fastest_ms)
+    rows.push(bar("atrium's wait", pacer.atrium_wait, longest_ms))
+    rows.push(bar("ventricle's wait", pacer.ventricle_wait, longest_ms))
   } else {
     rows.append(["The pacer is off.", ""])
   }

@@ -53,10 +53,10 @@ pub type Pacer {
   // One beat at the base rate, and one at the maximum rate.
   pub readonly slowest_ms: Int,
   pub readonly fastest_ms: Int,
-  // The rest are countdowns in milliseconds, which stop at 0. A lead sends its pulse as its wait
-  // runs out, and no wait is ever set to end before that lead's hold does.
+  // In how many milliseconds each lead's next pulse is due, if nothing more is heard.
   pub readonly atrium_wait: Int,
   pub readonly ventricle_wait: Int,
+  // What's left of each lead's beat at the maximum rate, and of the echo time. These stop at 0.
   pub readonly atrium_hold: Int,
   pub readonly ventricle_hold: Int,
   pub readonly echo_left: Int,
@@ -100,12 +100,16 @@ inline fn timed(settings: Settings, slowest_ms: Int, fastest_ms: Int, ages: Ages
   av_delay_ms = settings.av_delay_ms
   atrium_hold = max(fastest_ms - ages.atrium_or_echo, 0)
   ventricle_hold = max(fastest_ms - ages.ventricle, 0)
+  atrium_soonest = max(max(slowest_ms - ages.atrium, atrium_hold), 1)
+  after_ventricle_ms = slowest_ms - av_delay_ms
+
+  // The leads take turns, so the later pulse counts from the earlier one.
   (atrium_wait, ventricle_wait) = if ages.unanswered is some(age) {
-    (0, max(max(av_delay_ms - age, ventricle_hold), 1))
+    first = max(max(av_delay_ms - age, ventricle_hold), 1)
+    (max(first + after_ventricle_ms, atrium_soonest), first)
   } else {
-    at_base_rate = max(slowest_ms - ages.atrium, slowest_ms - av_delay_ms - ages.ventricle)
-    wait = max(max(at_base_rate, atrium_hold), 1)
-    (wait, max(wait + av_delay_ms, ventricle_hold))
+    first = max(after_ventricle_ms - ages.ventricle, atrium_soonest)
+    (first, max(first + av_delay_ms, ventricle_hold))
   }
 
   Pacer {

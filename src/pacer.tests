@@ -81,6 +81,34 @@ test "a pacer agrees with a plain model, whatever its settings" (seed: u32) {
   }
 }
 
+test "the countdowns say when each pulse comes, if nothing more is heard" (seed: u32) {
+  var rng = random.new(seed), pacer = Pacer.new(any_settings(edit rng, 1500))
+  for _ in 0..200 {
+    _ = pacer.tick(Heard { atrium: rng.below(20) == 0, ventricle: rng.below(40) == 0 })
+    if rng.below(15) == 0 { pacer.set(any_settings(edit rng, 1500)) }
+
+    var left_alone = copy pacer
+    var run = List<Response>()
+    for _ in 0..max(pacer.atrium_wait, pacer.ventricle_wait) {
+      run.push(left_alone.tick(Heard { atrium: false, ventricle: false }))
+    }
+
+    expect run.find_where(response => response.atrium == :paced) == pacer.atrium_wait - 1
+    expect run.find_where(response => response.ventricle == :paced) == pacer.ventricle_wait - 1
+  }
+}
+
+test "the holds and the echo time go by new settings at once" {
+  var pacer = Pacer.new(usual)
+  for now in 1..=600 {
+    _ = pacer.tick(Heard { atrium: now == 50, ventricle: false })
+  }
+
+  expect (pacer.atrium_hold, pacer.ventricle_hold, pacer.echo_left) == (0, 0, 0)
+  pacer.set(Settings { max_rate: 75, echo_ms: 700 })
+  expect (pacer.atrium_hold, pacer.ventricle_hold, pacer.echo_left) == (250, 200, 100)
+}
+
 test "settings that contradict each other are refused" {
   expect Pacer.new(Settings { base_rate: 120 }) fails :max_rate_too_low
   expect Pacer.new(Settings { av_delay_ms: each(0, Int.min_value()) }) fails :av_delay_too_short
