@@ -39,14 +39,16 @@ pub type Event = sensed | echo | paced
 pub data Response { atrium: Event?, ventricle: Event? }
 
 // How many milliseconds have passed since the beats that the waits count from.
-data Ages {
-  ventricle: Int = 0,
-  atrium: Int = 0,
+pub type Ages {
+  pub readonly ventricle: Int = 0,
+  pub readonly atrium: Int = 0,
   // This is the only one that an echo restarts.
-  atrium_or_echo: Int = 0,
+  pub readonly atrium_or_echo: Int = 0,
   // The atrium's first beat after the ventricle's last.
-  unanswered: Int? = none,
+  pub readonly unanswered: Int? = none,
 }
+  claim @ventricle >= 0 and @atrium >= @atrium_or_echo >= 0
+  claim if @unanswered is some(age) { @atrium <= age < @ventricle } else { @ventricle <= @atrium }
 
 pub type Pacer {
   pub readonly settings: Settings,
@@ -62,13 +64,28 @@ pub type Pacer {
   pub readonly echo_left: Int,
   ages: Ages,
 }
-  claim @slowest_ms == interval_ms(@settings.base_rate)
-  claim @fastest_ms == interval_ms(@settings.max_rate) and 1 <= @fastest_ms <= @slowest_ms
-  claim 1 <= @settings.av_delay_ms and 0 <= @echo_left <= @settings.echo_ms
-  claim @settings.av_delay_ms + @settings.echo_ms < @slowest_ms
-  claim 0 <= @atrium_hold <= @fastest_ms and 0 <= @ventricle_hold <= @fastest_ms
-  claim @atrium_wait == 0 or @atrium_hold <= @atrium_wait
-  claim max(1, @ventricle_hold) <= @ventricle_wait <= @slowest_ms
+  claim are_valid(@settings, @slowest_ms, @fastest_ms)
+  // The countdowns depend on nothing but the settings and the beats.
+  claim @atrium_hold == max(@fastest_ms - @ages.atrium_or_echo, 0)
+  claim @ventricle_hold == max(@fastest_ms - @ages.ventricle, 0)
+  claim @echo_left == max(@settings.echo_ms - @ages.ventricle, 0)
+  claim (@atrium_wait, @ventricle_wait)
+    == @ages.waits(@slowest_ms, @fastest_ms, @settings.av_delay_ms)
+  // No wait ends before its lead's hold does, and a display can be scaled to the longest.
+  claim max(1, @atrium_hold) <= @atrium_wait <= @slowest_ms + @fastest_ms
+  claim max(1, @ventricle_hold) <= @ventricle_wait <= @slowest_ms + @settings.av_delay_ms
+
+spec fn are_valid(settings: Settings, slowest_ms: Int, fastest_ms: Int) -> Bool {
+  slowest_ms == interval_ms(settings.base_rate)
+    and fastest_ms == interval_ms(settings.max_rate)
+    and 1 <= fastest_ms <= slowest_ms
+    and settings.av_delay_ms >= 1
+    and settings.echo_ms >= 0
+    and settings.av_delay_ms + settings.echo_ms < slowest_ms
+}
+
+// This lets proved.stet tie the ages to a run's beats.
+pub spec fn ages_of(pacer: Pacer) -> Ages { pacer.ages }
 
 // A new pacer acts as if both leads had just heard a beat, so that swapping one pacer for another
 // can't get round the maximum rate.
@@ -90,38 +107,46 @@ pub fn Pacer.new(settings: Settings) -> Pacer fails BadSettings {
 
 // Changes the settings from the next millisecond. The waits still count from the same beats.
 pub fn Pacer.set(edit self, settings: Settings) fails BadSettings {
+  claim succeeds == (Pacer.new(settings) succeeds)
+  claim if succeeds { @settings == settings and @ages == old @ages }
+  claim if fails or settings == old @settings { self == old self }
+
   checked = Pacer.new(settings)
   self = timed(settings, checked.slowest_ms, checked.fastest_ms, @ages)
 }
 
-// Works out every countdown from the beats so far. A pulse that new settings have made overdue is
-// due in the next millisecond.
+// Works out every countdown from the beats so far.
 inline fn timed(settings: Settings, slowest_ms: Int, fastest_ms: Int, ages: Ages) -> Pacer {
-  av_delay_ms = settings.av_delay_ms
-  atrium_hold = max(fastest_ms - ages.atrium_or_echo, 0)
-  ventricle_hold = max(fastest_ms - ages.ventricle, 0)
-  atrium_soonest = max(max(slowest_ms - ages.atrium, atrium_hold), 1)
-  after_ventricle_ms = slowest_ms - av_delay_ms
+  proved require are_valid(settings, slowest_ms, fastest_ms)
 
-  // The leads take turns, so the later pulse counts from the earlier one.
-  (atrium_wait, ventricle_wait) = if ages.unanswered is some(age) {
-    first = max(max(av_delay_ms - age, ventricle_hold), 1)
-    (max(first + after_ventricle_ms, atrium_soonest), first)
-  } else {
-    first = max(after_ventricle_ms - ages.ventricle, atrium_soonest)
-    (first, max(first + av_delay_ms, ventricle_hold))
-  }
-
+  (atrium_wait, ventricle_wait) = ages.waits(slowest_ms, fastest_ms, settings.av_delay_ms)
   Pacer {
     settings,
     slowest_ms,
     fastest_ms,
     atrium_wait,
     ventricle_wait,
-    atrium_hold,
-    ventricle_hold,
+    atrium_hold: max(fastest_ms - ages.atrium_or_echo, 0),
+    ventricle_hold: max(fastest_ms - ages.ventricle, 0),
     echo_left: max(settings.echo_ms - ages.ventricle, 0),
     ages,
+  }
+}
+
+// Returns the atrium's wait and the ventricle's. A pulse that new settings have made overdue is due
+// in the next millisecond.
+fn Ages.waits(self, slowest_ms: Int, fastest_ms: Int, av_delay_ms: Int) -> (Int, Int) {
+  atrium_soonest = max(max(slowest_ms - @atrium, fastest_ms - @atrium_or_echo), 1)
+  ventricle_soonest = max(fastest_ms - @ventricle, 1)
+  after_ventricle_ms = slowest_ms - av_delay_ms
+
+  // The leads take turns, so the later pulse counts from the earlier one.
+  if @unanswered is some(age) {
+    first = max(av_delay_ms - age, ventricle_soonest)
+    (max(first + after_ventricle_ms, atrium_soonest), first)
+  } else {
+    first = max(after_ventricle_ms - @ventricle, atrium_soonest)
+    (first, max(first + av_delay_ms, ventricle_soonest))
   }
 }
 
@@ -135,6 +160,12 @@ pub fn interval_ms(rate: Rate) -> Int {
 // Moves on by one millisecond. A beat that's heard just as a wait runs out is in time.
 pub fn Pacer.tick(edit self, heard: Heard) -> Response {
   claim never allocates
+
+  // If nothing is heard, each wait loses 1, and its pulse is sent just as it runs out.
+  claim if not heard.atrium and not heard.ventricle {
+    (if result.atrium == :paced { 0 } else { @atrium_wait }) == old @atrium_wait - 1
+      and (if result.ventricle == :paced { 0 } else { @ventricle_wait }) == old @ventricle_wait - 1
+  }
 
   var response = Response { atrium: none, ventricle: none }
   if heard.atrium {
