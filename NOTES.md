@@ -1,9 +1,7 @@
 # Notes
 
 ## Open questions
-- SPEC.md doesn't say whether the maximum rate counts each lead's pulses or both together. It's taken per lead, as on a real pacer, where one heartbeat may need a pulse in the atrium and then one in the ventricle.
-- Nor does it say which sensed beats call off which pulse. A beat in the ventricle restarts both waits. A beat in the atrium calls off only the atrium's pulse, since the ventricle may still miss its beat. One that's taken for an echo calls off neither.
-- **Should a change of settings keep the pacer's timers?** The only way to change one is `start_pacer`, which starts full waits and drops a pulse that was on its way. On the sample heart with its AV node blocked and no escape node, one change left the ventricle still for 1.7 s at a base rate of 60. A knob that sent a change every 200 ms stopped it for the whole 10 s, and every beat of the atrium was marked as an echo. The alternative is to keep counting from the last beats whenever the leads stay put.
+None.
 
 ## Rules that must always hold
 1. A resting cell never fires until its countdown ends, whatever is drawn, blocked or paced meanwhile.
@@ -17,6 +15,9 @@
 
 ## Other rules
 - A rate's beat is rounded up to a whole millisecond, so rounding may slow it by a hair, and never speeds it up.
+- A beat in the ventricle calls off both pulses. A beat sensed in the atrium calls off only the atrium's, and an echo calls off neither.
+- If both leads beat in the same millisecond, the ventricle has answered the atrium, so no AV delay starts.
+- A change of settings doesn't alter what a beat was marked as: an echo stays an echo, and a sensed beat is still followed. Of several changes in one millisecond, each is marked and the last one counts.
 - A beat that's sensed in the very millisecond that a wait runs out is in time. The pacer doesn't hear its own pulses, but each lead hears the waves that the other starts.
 - A pulse that's lost still counts as a beat for the pacer's timers, and isn't tried again.
 - The maximum rate must be above the base rate, the AV delay and the echo time must add up to less than a beat at the base rate, and the two leads must be on different spots.

@@ -30,11 +30,11 @@ fn main() {
 ```
 ```text
 
-                      ⣶                 ⣶                 ⣶
-                     ⢰⠻⡄    ⣀⣀         ⢰⠻⡄    ⣀⣀         ⢸⢹
+                      ⣴⡀                ⣶                 ⣶
+                     ⢠⠇⡇    ⣀⣀         ⢰⠻⡄    ⣀⣀         ⢸⢹
 ⠒⠒⠒⠒⠒⠒⠒⠒⠒⠒⠒⠒⠒⠒⠒⠒⠒⠒⠋⠉⠓⠚ ⣇⡤⠖⠒⠚⠁⠈⠓⠒⠒⠒⠒⠒⠋⠙⠒⠚ ⣇⡤⠖⠒⠚⠁⠈⠓⠒⠒⠒⠒⠚⠉⠙⠒⠋⠈⣇
-                       ⠙                 ⠙                 ⠋
-                 AP                AS                AS
+                       ⠘                 ⠙                 ⠋
+                  AS               AS                AS
                      VP                VP                VP
 block
 on
@@ -71,7 +71,7 @@ fn main() {
 | `block(spots)`, `unblock(spots)` | Closes or opens a pathway. |
 | `touch(spot)` | Fires a cell in the next millisecond, if it's ready. |
 | `set_node(spot, rate)`, `remove_node(spot)` | Has a cell fire by itself, unless a faster wave keeps reaching it. |
-| `start_pacer(leads, settings)`, `stop_pacer()` | Switches the pacer. `pacer()` shows its countdowns. |
+| `start_pacer(leads, settings)`, `stop_pacer()` | Switches the pacer, or changes its settings. `pacer()` shows its countdowns. |
 | `advance(ms)` | Runs the toy, and returns a Strip with a level for each millisecond and a list of marks. To scroll one, use its `extend` and `keep_last`. |
 | `frame()` | Returns a byte of brightness for each spot: 0 with no cell, 8 blocked, 32 ready, 255 firing, and from up to 191 down to 64 as it rests. |
 | `squeeze(chamber)` | Says how far a chamber has squeezed, from 0 to 1000. |
@@ -83,14 +83,25 @@ A call with a spot that's off the grid, or with settings that contradict each ot
 
 | Setting | Default | Meaning |
 |-|-|-|
-| `base_rate` | 60 | The ventricle is paced after one beat at this rate with nothing sensed. The atrium is paced `av_delay_ms` earlier, unless it has beaten. |
+| `base_rate` | 60 | A heart that doesn't beat by itself is paced at this rate. |
 | `max_rate` | 120 | A pulse is held back until one beat at this rate has passed since that lead's last beat. |
-| `av_delay_ms` | 160 | After a beat is sensed in the atrium, the ventricle has this long to follow before it's paced. |
-| `echo_ms` | 280 | For this long after the ventricle beats, a beat in the atrium is taken for an echo and isn't followed. The atrium's waiting period starts after that. |
+| `av_delay_ms` | 160 | After the atrium is sensed or paced, the ventricle has this long to follow before it's paced. |
+| `echo_ms` | 280 | For this long after the ventricle beats, a beat in the atrium is taken for an echo and isn't followed. |
 
-The strip marks `AS` and `VS` for a beat sensed in the atrium or the ventricle, `AP` and `VP` for a pulse, `AE` for an echo, and `AP?` and `VP?` for a pulse whose cell couldn't fire. It also marks each call of `touch`, `block` and `unblock`, and each switch of the pacer.
+The atrium's pulse is due at the latest of these:
+- one beat at the base rate after the atrium's last beat, sensed or paced, leaving out echoes;
+- one beat at the base rate, less the AV delay, after the ventricle's last beat;
+- one beat at the maximum rate after the atrium's last beat, counting echoes.
 
-Starting a pacer counts as a beat on both leads, even over a running one. So its waits begin afresh, and a beat in the atrium within `echo_ms` is taken for an echo. **A pacer that's restarted more often than it beats never paces,** so if a knob changes its settings, call `start_pacer` once the knob has settled.
+Once the atrium has been sensed or paced, it gets no pulse until the ventricle has beaten. The ventricle's pulse always waits for the atrium. It's due the AV delay after the first atrial beat that follows the ventricle's last and isn't an echo, unless the maximum rate holds it back. So a single beat may be longer than one at the base rate.
+
+A pacer's `atrium_wait` and `ventricle_wait` say in how many milliseconds each lead's next pulse is due, if nothing more is heard. Neither is ever 0, or more than one beat at the base rate plus the longer of the AV delay and one beat at the maximum rate.
+
+The strip marks `AS` and `VS` for a beat sensed in the atrium or the ventricle, `AP` and `VP` for a pulse, `AE` for an echo, and `AP?` and `VP?` for a pulse whose cell couldn't fire. It also marks each call of `touch`, `block` and `unblock`, and the pacer's `on`, `off` and `set`.
+
+Starting the pacer while it's running, with both leads where they are, only changes its settings, so a knob can send them as often as it likes. That's marked `set`, and doesn't count as a beat. From the next millisecond, every wait and the echo time go by the new settings, counted from the beats that have already happened. A pulse that's then overdue is sent in that millisecond, unless a beat calls it off. For a Pacer that's outside a Heart, `set(settings)` does the same.
+
+Starting a pacer that's off, or moving a lead, begins afresh and is marked `on`. **That counts as a beat on both leads,** so a beat in the atrium within `echo_ms` is taken for an echo, and a pacer whose leads move more often than it beats never paces.
 
 ## Speed
 
@@ -115,27 +126,29 @@ Of a Heart's cells, on a grid of any size (glowheart.stet, in the terms of src/t
 - `set_node` and `remove_node` add or drop the node on just their spot. No other call but `touch` and `advance` changes the nodes or the touches that are waiting.
 - A call that fails has changed nothing.
 
-Of a pacer, for all settings and anything that its leads may hear, from the time it's started, which counts as a beat on both leads (proved.stet):
-- It paces the atrium only after a full wait since the ventricle's last beat, with nothing sensed in that time but echoes, and at most once between two beats of the ventricle.
-- It paces the ventricle only after that has been silent for one beat at the base rate, or for the AV delay since a beat sensed in the atrium.
-- Neither pulse is late. Each comes as its wait runs out, or as soon after as the maximum rate allows, unless a beat calls it off first.
+Of a pacer, from the time it's switched on, for anything that its leads may hear and however often its settings change (proved.stet and src/pacer.stet):
+- No pulse comes before it's due or after, by the rules above and the settings in force. Each is sent in just that millisecond, unless a beat calls it off.
 - No pulse follows a sensed or paced beat on the same lead faster than the maximum rate.
-- The ventricle never goes longer than one beat at the base rate without a sensed beat or a pulse.
+- The atrium is never paced sooner than one beat at the base rate after its last beat that wasn't an echo, and at most once between two beats of the ventricle.
+- While the settings stay the same, the ventricle never waits for a sensed beat or a pulse longer than the AV delay plus the longer of these: one beat at the base rate, or the echo time and one beat at the maximum rate.
 - It reports each beat that it hears, and sends no pulse on top of one. It calls a beat an echo exactly when that's in the atrium, within `echo_ms` after the ventricle's.
+- Sending the same settings again leaves the pacer just as it was, and so do settings that it refuses.
+- `atrium_wait` and `ventricle_wait` say when each pulse comes if nothing more is heard, and keep to the limits above.
 
 Of the pacer in a Heart (glowheart.stet):
 - In each millisecond it takes one step, hears just the cells under its leads that fired without it, and sends its pulses to those two cells alone.
 - That millisecond's marks say just what it sensed and sent. A pulse is marked `AP?` or `VP?` exactly when its cell couldn't fire.
-- `start_pacer` accepts all valid leads and settings, and puts a new pacer with those in place of any other. Only that, `stop_pacer` and `advance` change the pacer.
+- `start_pacer` accepts all valid leads and settings, and on a running pacer's own leads it only changes the settings. Otherwise it puts a new pacer in place of any other. Only that call, `stop_pacer` and `advance` change the pacer.
 
 Of the clock: `advance(ms)` moves it on by `ms`, and returns a level for each of them.
 
 ## What's only tested
 
 - The rules above that begin "in each millisecond" are proved of one tick. That `advance` strings ticks together and does nothing else is tested, against a plain model of a whole Heart. So is that the show is the same however its time is cut into calls.
-- The pacer's proofs are about one pacer, so they don't limit a pause that spans a restart. The maximum rate is tested while pacers are swapped.
+- The pacer's proofs are about one pacer, so they don't limit a pause that spans a moved lead or a time when it's off. The maximum rate is tested while pacers are swapped.
 - When a node is due, the marks for what the caller does, the lamps' brightness and each chamber's count of busy cells are compared with plain models.
 - Where a plot puts its labels is tested on generated marks. Chamber movements, the strip's line, scrolling, the rest of the plot and the sample heart have example tests.
+- With no sinus node, the sample heart is tested at generated base rates: it's paced at that rate whatever the AV delay, and on the other default settings it recovers from a touch on either lead. That the tour's bars fit is tested too.
 - test/wall.stet checks that a million calls, or a plot of two million marks, take seconds and not minutes.
 
 Indexes and sums that aren't proved are checked at run time. It's a panic to pass a rate outside 1 to 60,000 or a cell's time outside its range, to read a frame off its grid, or to extend a strip with one that doesn't come right after it.
