@@ -25,6 +25,7 @@ pub type Spot = cells.Spot
 pub type BadSettings = pacing.BadSettings
 pub type Event = pacing.Event
 pub type Heard = pacing.Heard
+pub type Mode = pacing.Mode
 pub type Pacer = pacing.Pacer
 pub type Rate = pacing.Rate
 pub type Response = pacing.Response

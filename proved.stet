@@ -161,7 +161,7 @@ pub fn leaves_no_pause(edit pacer: Pacer, heard: [Heard]) -> List<Response> {
     invariant run.size == now and pacer.settings == settings
     invariant -1 <= last < now and ventricle_beat(run, last)
     invariant now - 1 - ages_of(pacer).ventricle <= last
-    invariant now - 1 + pacer.ventricle_wait <= last + longest_ms
+    invariant if pacer.ventricle_wait is some(wait) { now - 1 + wait <= last + longest_ms }
 
     run.push(pacer.tick(input))
     spec last = if run[now].ventricle is not none { now } else { last }

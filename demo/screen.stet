@@ -9,6 +9,8 @@ const end_of_line = "\u{1b}[K"
 // The sample heart's atria are above this row.
 const ventricles_top = 13
 
+const name_width = 18
+
 pub fn page(heart: Heart, strip: Strip, caption: Str) -> Text {
   frame = heart.frame()
   panel = instruments(heart, strip)
@@ -58,9 +60,10 @@ fn instruments(heart: Heart, strip: Strip) -> List<Text> {
     Chamber.all.map(chamber => bar(chamber.name.replace("_", " "), heart.squeeze(chamber), 1000))
   rows.push("")
   if heart.pacer() is some(pacer) {
-    longest_ms = pacer.slowest_ms + max(pacer.settings.av_delay_ms, pacer.fastest_ms)
-    rows.push(bar("atrium's wait", pacer.atrium_wait, longest_ms))
-    rows.push(bar("ventricle's wait", pacer.ventricle_wait, longest_ms))
+    longest_hold_ms = if pacer.settings.mode == :ddi { pacer.slowest_ms } else { pacer.fastest_ms }
+    longest_ms = pacer.slowest_ms + max(pacer.settings.av_delay_ms, longest_hold_ms)
+    rows.push(countdown("atrium's wait", pacer.atrium_wait, longest_ms))
+    rows.push(countdown("ventricle's wait", pacer.ventricle_wait, longest_ms))
   } else {
     rows.append(["The pacer is off.", ""])
   }
@@ -69,6 +72,10 @@ fn instruments(heart: Heart, strip: Strip) -> List<Text> {
   rows + plot(strip, 50, 8)
 }
 
+fn countdown(name: Str, wait: Int?, longest_ms: Int) -> Text {
+  if wait is some(ms) { bar(name, ms, longest_ms) } else { "{name.pad_end(name_width)}not paced" }
+}
+
 fn bar(name: Str, value: Int, full: Int) -> Text {
-  "{name.pad_end(18)}{"█".repeat((32 * value).ceil_div(full))}"
+  "{name.pad_end(name_width)}{"█".repeat((32 * value).ceil_div(full))}"
 }

@@ -5,6 +5,10 @@ pub const minute_ms = 60_000
 // Beats a minute. The fastest is one for each tick of the clock.
 pub type Rate = Int where 1 <= it <= minute_ms
 
+// DDD paces both leads, and has the ventricle follow the atrium. DDI follows it no faster than the
+// base rate. VVI paces only the ventricle and AAI only the atrium, each by its own beats alone.
+pub type Mode = ddd | ddi | vvi | aai
+
 pub data Settings {
   // A heart that doesn't beat by itself is paced at this rate.
   base_rate: Rate = 60,
@@ -15,6 +19,7 @@ pub data Settings {
   // For this long after the ventricle beats, a beat in the atrium may be that wave running
   // backward. Following it would set up an endless loop.
   echo_ms: Int = 280,
+  mode: Mode = :ddd,
 }
 
 pub type BadSettings = max_rate_too_low | av_delay_too_short | negative_echo | waits_too_long
@@ -55,9 +60,10 @@ pub type Pacer {
   // One beat at the base rate, and one at the maximum rate.
   pub readonly slowest_ms: Int,
   pub readonly fastest_ms: Int,
-  // In how many milliseconds each lead's next pulse is due, if nothing more is heard.
-  pub readonly atrium_wait: Int,
-  pub readonly ventricle_wait: Int,
+  // In how many milliseconds each lead's next pulse is due, if nothing more is heard. It's none for
+  // a lead that the mode never paces.
+  pub readonly atrium_wait: Int?,
+  pub readonly ventricle_wait: Int?,
   // What's left of each lead's beat at the maximum rate, and of the echo time. These stop at 0.
   pub readonly atrium_hold: Int,
   pub readonly ventricle_hold: Int,
@@ -69,11 +75,17 @@ pub type Pacer {
   claim @atrium_hold == max(@fastest_ms - @ages.atrium_or_echo, 0)
   claim @ventricle_hold == max(@fastest_ms - @ages.ventricle, 0)
   claim @echo_left == max(@settings.echo_ms - @ages.ventricle, 0)
-  claim (@atrium_wait, @ventricle_wait)
-    == @ages.waits(@slowest_ms, @fastest_ms, @settings.av_delay_ms)
+  claim (@atrium_wait, @ventricle_wait) == @ages.waits(@settings, @slowest_ms, @fastest_ms)
+  claim (@atrium_wait is none) == (@settings.mode == :vvi)
+  claim (@ventricle_wait is none) == (@settings.mode == :aai)
   // No wait ends before its lead's hold does, and a display can be scaled to the longest.
-  claim max(1, @atrium_hold) <= @atrium_wait <= @slowest_ms + @fastest_ms
-  claim max(1, @ventricle_hold) <= @ventricle_wait <= @slowest_ms + @settings.av_delay_ms
+  claim if @atrium_wait is some(wait) {
+    max(1, @atrium_hold) <= wait
+      and wait <= @slowest_ms + if @settings.mode == :ddi { @slowest_ms } else { @fastest_ms }
+  }
+  claim if @ventricle_wait is some(wait) {
+    max(1, @ventricle_hold) <= wait <= @slowest_ms + @settings.av_delay_ms
+  }
 
 spec fn are_valid(settings: Settings, slowest_ms: Int, fastest_ms: Int) -> Bool {
   slowest_ms == interval_ms(settings.base_rate)
@@ -119,7 +131,7 @@ pub fn Pacer.set(edit self, settings: Settings) fails BadSettings {
 inline fn timed(settings: Settings, slowest_ms: Int, fastest_ms: Int, ages: Ages) -> Pacer {
   proved require are_valid(settings, slowest_ms, fastest_ms)
 
-  (atrium_wait, ventricle_wait) = ages.waits(slowest_ms, fastest_ms, settings.av_delay_ms)
+  (atrium_wait, ventricle_wait) = ages.waits(settings, slowest_ms, fastest_ms)
   Pacer {
     settings,
     slowest_ms,
@@ -135,9 +147,18 @@ inline fn timed(settings: Settings, slowest_ms: Int, fastest_ms: Int, ages: Ages
 
 // Returns the atrium's wait and the ventricle's. A pulse that new settings have made overdue is due
 // in the next millisecond.
-fn Ages.waits(self, slowest_ms: Int, fastest_ms: Int, av_delay_ms: Int) -> (Int, Int) {
+fn Ages.waits(self, settings: Settings, slowest_ms: Int, fastest_ms: Int) -> (Int?, Int?) {
+  // The ventricle's pulse is held back until this long after its last beat.
+  hold_ms = match settings.mode {
+    :ddd => fastest_ms
+    :ddi => slowest_ms
+    :vvi => return (none, max(slowest_ms - @ventricle, 1))
+    :aai => return (max(slowest_ms - @atrium_or_echo, 1), none)
+  }
+
+  av_delay_ms = settings.av_delay_ms
   atrium_soonest = max(max(slowest_ms - @atrium, fastest_ms - @atrium_or_echo), 1)
-  ventricle_soonest = max(fastest_ms - @ventricle, 1)
+  ventricle_soonest = max(hold_ms - @ventricle, 1)
   after_ventricle_ms = slowest_ms - av_delay_ms
 
   // The leads take turns, so the later pulse counts from the earlier one.
@@ -163,14 +184,14 @@ pub fn Pacer.tick(edit self, heard: Heard) -> Response {
 
   // If nothing is heard, each wait loses 1, and its pulse is sent just as it runs out.
   claim if not heard.atrium and not heard.ventricle {
-    (if result.atrium == :paced { 0 } else { @atrium_wait }) == old @atrium_wait - 1
-      and (if result.ventricle == :paced { 0 } else { @ventricle_wait }) == old @ventricle_wait - 1
+    counts_down(old @atrium_wait, @atrium_wait, result.atrium)
+      and counts_down(old @ventricle_wait, @ventricle_wait, result.ventricle)
   }
 
   var response = Response { atrium: none, ventricle: none }
   if heard.atrium {
     response.atrium = if @echo_left > 0 { :echo } else { :sensed }
-  } else if @atrium_wait == 1 and not heard.ventricle {
+  } else if @atrium_wait == 1 and (@settings.mode == :aai or not heard.ventricle) {
     response.atrium = :paced
   }
 
@@ -182,6 +203,15 @@ pub fn Pacer.tick(edit self, heard: Heard) -> Response {
 
   self = timed(@settings, @slowest_ms, @fastest_ms, @ages.after(response))
   response
+}
+
+spec fn counts_down(before: Int?, after: Int?, event: Event?) -> Bool {
+  wait = before else return after is none and event is none
+  if wait == 1 {
+    event == :paced
+  } else {
+    event is none and after is some(left) and left == wait - 1
+  }
 }
 
 // If both leads beat in one millisecond, the ventricle has answered the atrium.

@@ -89,12 +89,14 @@ test "the countdowns say when each pulse comes, if nothing more is heard" (seed:
 
     var left_alone = copy pacer
     var run = List<Response>()
-    for _ in 0..max(pacer.atrium_wait, pacer.ventricle_wait) {
+    for _ in 0..2 * pacer.slowest_ms {
       run.push(left_alone.tick(Heard { atrium: false, ventricle: false }))
     }
 
-    expect run.find_where(response => response.atrium == :paced) == pacer.atrium_wait - 1
-    expect run.find_where(response => response.ventricle == :paced) == pacer.ventricle_wait - 1
+    expect run.find_where(response => response.atrium == :paced)
+      == pacer.atrium_wait.map(ms => ms - 1)
+    expect run.find_where(response => response.ventricle == :paced)
+      == pacer.ventricle_wait.map(ms => ms - 1)
   }
 }
 

@@ -1,7 +1,7 @@
 // A slow model of the pacer, for other tests to compare with. It looks back over the beats so far,
 // where the real one counts down.
 import random
-import ./pacer { Event, Heard, Response, Settings }
+import ./pacer { Event, Heard, Mode, Response, Settings }
 
 // Time 0 is when it was switched on, which counts as a beat on both leads.
 pub data PlainPacer {
@@ -29,6 +29,11 @@ fn PlainPacer.atrium_event(self, heard: Heard) -> Event? {
     return if @now - start <= @settings.echo_ms { :echo } else { :sensed }
   }
 
+  if @settings.mode == :vvi { return none }
+  if @settings.mode == :aai {
+    return if @is_a_beat_since(@atrium) { :paced } else { none }
+  }
+
   has_beaten = @atrium.any(beat => beat.at > start and beat.event != :echo)
   has_waited = @now - start >= beat_ms(@settings.base_rate) - @settings.av_delay_ms
     and @atrium.all(beat => beat.event == :echo or @now - beat.at >= beat_ms(@settings.base_rate))
@@ -41,6 +46,12 @@ fn PlainPacer.atrium_event(self, heard: Heard) -> Event? {
 
 fn PlainPacer.ventricle_event(self, heard: Heard) -> Event? {
   if heard.ventricle { return :sensed }
+  if @settings.mode == :aai { return none }
+  if @settings.mode == :vvi {
+    return if @is_a_beat_since(@ventricle) { :paced } else { none }
+  }
+
+  if @settings.mode == :ddi and not @is_a_beat_since(@ventricle) { return none }
 
   start = latest(@ventricle)
   is_behind = @atrium.any(beat => {
@@ -52,6 +63,10 @@ fn PlainPacer.ventricle_event(self, heard: Heard) -> Event? {
 
 fn PlainPacer.is_slow_enough(self, beats: [Beat]) -> Bool {
   (@now - latest(beats)) * @settings.max_rate >= 60_000
+}
+
+fn PlainPacer.is_a_beat_since(self, beats: [Beat]) -> Bool {
+  (@now - latest(beats)) * @settings.base_rate >= 60_000
 }
 
 fn latest(beats: [Beat]) -> Int { beats[beats.size - 1].at }
@@ -66,6 +81,8 @@ pub fn any_settings(edit rng: random.Rng, lowest_rate: Int) -> Settings {
     max_rate: between(edit rng, base_rate + 1, min(6 * base_rate, 60_000)),
     av_delay_ms,
     echo_ms: between(edit rng, 0, slowest_ms - av_delay_ms - 1),
+    // DDD has the most rules, so it gets the most turns.
+    mode: if rng.below(2) == 0 { :ddd } else { Mode.all[rng.below(Mode.all.size)] },
   }
 }
 
