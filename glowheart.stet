@@ -30,6 +30,7 @@ pub type Pacer = pacing.Pacer
 pub type Rate = pacing.Rate
 pub type Response = pacing.Response
 pub type Settings = pacing.Settings
+pub type Turn = pacing.Turn
 
 pub type Extent = plots.Extent
 pub type Frame = frames.Frame
@@ -241,7 +242,7 @@ pub fn Heart.stop_pacer(edit self) {
   if @implant.take() is not none { @notes.push(:pacer_off) }
 }
 
-// Returns the pacer if it's on, so that its countdowns can be shown.
+// Returns the pacer if it's on, so that its countdowns and any race can be shown.
 pub fn Heart.pacer(self) -> Pacer? { @implant?.pacer }
 
 // Returns none where there's no cell.
@@ -373,6 +374,10 @@ fn Implant.tick(edit self, edit tissue: Tissue, at_ms: Int, edit marks: List<Mar
     }
 
     marks.push(Mark { at_ms, note })
+  }
+
+  if response.turn is some(turn) {
+    marks.push(Mark { at_ms, note: if turn == :race { :race_began } else { :race_ended } })
   }
 
   if response.ventricle is some(event) {

@@ -2,6 +2,9 @@
 
 pub const minute_ms = 60_000
 
+// This many quick beats in a row begin a race, and as many that aren't quick end it.
+const beats_to_turn = 4
+
 // Beats a minute. The fastest is one for each tick of the clock.
 pub type Rate = Int where 1 <= it <= minute_ms
 
@@ -20,9 +23,16 @@ pub data Settings {
   // backward. Following it would set up an endless loop.
   echo_ms: Int = 280,
   mode: Mode = :ddd,
+  // A beat in the atrium is quick if it follows the last one faster than this.
+  racing_rate: Rate? = none,
 }
 
-pub type BadSettings = max_rate_too_low | av_delay_too_short | negative_echo | waits_too_long
+pub type BadSettings =
+  | max_rate_too_low
+  | av_delay_too_short
+  | negative_echo
+  | waits_too_long
+  | racing_rate_too_low
 
 BadSettings is Shown {
   fn text(self) -> Text {
@@ -31,6 +41,7 @@ BadSettings is Shown {
       :av_delay_too_short => "av_delay_ms must be at least 1"
       :negative_echo => "echo_ms can't be negative"
       :waits_too_long => "av_delay_ms and echo_ms must add up to less than one beat at base_rate"
+      :racing_rate_too_low => "racing_rate must be above max_rate"
     }
   }
 }
@@ -41,7 +52,10 @@ pub data Heard { atrium: Bool, ventricle: Bool }
 // Only the atrium has echoes.
 pub type Event = sensed | echo | paced
 
-pub data Response { atrium: Event?, ventricle: Event? }
+// A beat in the atrium may begin a race, or end one.
+pub type Turn = race | calm
+
+pub data Response { atrium: Event?, ventricle: Event?, turn: Turn? = none }
 
 // How many milliseconds have passed since the beats that the waits count from.
 pub type Ages {
@@ -54,6 +68,14 @@ pub type Ages {
 }
   claim @ventricle >= 0 and @atrium >= @atrium_or_echo >= 0
   claim if @unanswered is some(age) { @atrium <= age < @ventricle } else { @ventricle <= @atrium }
+
+// What the pacer has made of the atrium's beats so far.
+pub type Rhythm {
+  pub readonly is_racing: Bool = false,
+  // How many beats in a row have been quick or, in a race, haven't.
+  pub readonly streak: Int = 0,
+}
+  claim 0 <= @streak < beats_to_turn
 
 pub type Pacer {
   pub readonly settings: Settings,
@@ -69,6 +91,7 @@ pub type Pacer {
   pub readonly ventricle_hold: Int,
   pub readonly echo_left: Int,
   ages: Ages,
+  rhythm: Rhythm,
 }
   claim are_valid(@settings, @slowest_ms, @fastest_ms)
   // The countdowns depend on nothing but the settings and the beats.
@@ -106,29 +129,44 @@ pub fn Pacer.new(settings: Settings) -> Pacer fails BadSettings {
     == (settings.base_rate < settings.max_rate
       and settings.av_delay_ms >= 1
       and settings.echo_ms >= 0
-      and settings.av_delay_ms + settings.echo_ms < interval_ms(settings.base_rate))
+      and settings.av_delay_ms + settings.echo_ms < interval_ms(settings.base_rate)
+      and if settings.racing_rate is some(rate) { rate > settings.max_rate })
 
   slowest_ms = interval_ms(settings.base_rate)
   if settings.max_rate <= settings.base_rate { fail :max_rate_too_low }
   if settings.av_delay_ms < 1 { fail :av_delay_too_short }
   if settings.echo_ms < 0 { fail :negative_echo }
   if settings.echo_ms >= slowest_ms - settings.av_delay_ms { fail :waits_too_long }
+  if settings.racing_rate is some(rate) and rate <= settings.max_rate { fail :racing_rate_too_low }
 
-  timed(settings, slowest_ms, interval_ms(settings.max_rate), Ages {})
+  timed(settings, slowest_ms, interval_ms(settings.max_rate), Ages {}, Rhythm {})
 }
 
-// Changes the settings from the next millisecond. The waits still count from the same beats.
+// Changes the settings from the next millisecond. The waits still count from the same beats, and
+// no beat is judged again.
 pub fn Pacer.set(edit self, settings: Settings) fails BadSettings {
   claim succeeds == (Pacer.new(settings) succeeds)
-  claim if succeeds { @settings == settings and @ages == old @ages }
+  claim if succeeds {
+    @settings == settings and @ages == old @ages and @rhythm == old @rhythm
+  }
+
   claim if fails or settings == old @settings { self == old self }
 
   checked = Pacer.new(settings)
-  self = timed(settings, checked.slowest_ms, checked.fastest_ms, @ages)
+  self = timed(settings, checked.slowest_ms, checked.fastest_ms, @ages, @rhythm)
 }
 
+// Says whether a race is on.
+pub fn Pacer.is_racing(self) -> Bool { @rhythm.is_racing }
+
 // Works out every countdown from the beats so far.
-inline fn timed(settings: Settings, slowest_ms: Int, fastest_ms: Int, ages: Ages) -> Pacer {
+inline fn timed(
+  settings: Settings,
+  slowest_ms: Int,
+  fastest_ms: Int,
+  ages: Ages,
+  rhythm: Rhythm,
+) -> Pacer {
   proved require are_valid(settings, slowest_ms, fastest_ms)
 
   (atrium_wait, ventricle_wait) = ages.waits(settings, slowest_ms, fastest_ms)
@@ -142,6 +180,7 @@ inline fn timed(settings: Settings, slowest_ms: Int, fastest_ms: Int, ages: Ages
     ventricle_hold: max(fastest_ms - ages.ventricle, 0),
     echo_left: max(settings.echo_ms - ages.ventricle, 0),
     ages,
+    rhythm,
   }
 }
 
@@ -201,7 +240,13 @@ pub fn Pacer.tick(edit self, heard: Heard) -> Response {
     response.ventricle = :paced
   }
 
-  self = timed(@settings, @slowest_ms, @fastest_ms, @ages.after(response))
+  var rhythm = copy @rhythm
+  if response.atrium is not none {
+    is_quick = @settings.racing_rate is some(rate) and @ages.atrium_or_echo + 1 < interval_ms(rate)
+    response.turn = rhythm.count_atrium_beat(is_quick)
+  }
+
+  self = timed(@settings, @slowest_ms, @fastest_ms, @ages.after(response), rhythm)
   response
 }
 
@@ -227,4 +272,12 @@ fn Ages.after(self, response: Response) -> Ages {
       none => if has_atrium_beaten { 0 } else { none }
     },
   }
+}
+
+fn Rhythm.count_atrium_beat(edit self, is_quick: Bool) -> Turn? {
+  @streak = if is_quick == @is_racing { 0 } else { @streak + 1 }
+  if @streak < beats_to_turn { return none }
+
+  self = Rhythm { is_racing: is_quick }
+  if is_quick { :race } else { :calm }
 }

@@ -7,6 +7,7 @@ fn story(settings: Settings, atrium: [Int], ventricle: [Int], until: Int) -> Tex
   for now in 1..=until {
     response = pacer.tick(Heard { atrium: atrium.has(now), ventricle: ventricle.has(now) })
     if response.atrium is some(event) { events.push("A {event.name} {now}") }
+    if response.turn is some(turn) { events.push("{turn.name} {now}") }
     if response.ventricle is some(event) { events.push("V {event.name} {now}") }
   }
 
@@ -81,6 +82,48 @@ test "a pacer agrees with a plain model, whatever its settings" (seed: u32) {
   }
 }
 
+// The atrium is by turns very fast, and slow or silent, so that races begin and end.
+test "a pacer agrees with a plain model through many races" (seed: u32) {
+  var rng = random.new(seed), model = PlainPacer { settings: any_settings(edit rng, 1500) }
+  var pacer = Pacer.new(model.settings)
+  for _ in 0..12 {
+    atrium_gap = [1, 2, 4, 30, 1000][rng.below(5)]
+    for _ in 0..rng.below(150) {
+      if rng.below(40) == 0 {
+        model.settings = any_settings(edit rng, 1500)
+        pacer.set(model.settings)
+      }
+
+      heard = Heard { atrium: rng.below(atrium_gap) == 0, ventricle: rng.below(30) == 0 }
+      expect pacer.tick(heard) == model.tick(heard)
+      expect pacer.is_racing() == (model.racing_since is not none)
+    }
+  }
+}
+
+// A beat is quick if it comes in under 300 ms.
+const watchful = Settings { racing_rate: 200 }
+
+fn turns(settings: Settings, atrium: [Int], until: Int) -> Text {
+  story(settings, atrium, [], until)
+    .split_text(", ")
+    .filter(event => event.starts_with("race") or event.starts_with("calm"))
+    .join(", ")
+}
+
+test "a race takes four quick beats in a row, and four others in a row end it, in any mode" {
+  settings = Settings { ..watchful, mode: each(Mode.all) }
+  expect turns(settings, [299, 598, 897, 1196, 1495], 1500) == "race 1196"
+  expect turns(settings, [1, 2, 3, 303, 304, 305, 306, 307], 400) == "race 307"
+  expect turns(settings, [1, 2, 3, 4, 304, 604, 904, 1203, 1503, 1803, 2103, 2403], 2500)
+    == "race 4, calm 2403"
+}
+
+test "the pacer's own pulses end a race, so in VVI a silent atrium doesn't" {
+  expect turns(Settings { ..watchful, mode: :aai }, [1, 2, 3, 4], 9000) == "race 4, calm 4004"
+  expect turns(Settings { ..watchful, mode: :vvi }, [1, 2, 3, 4], 9000) == "race 4"
+}
+
 test "the countdowns say when each pulse comes, if nothing more is heard" (seed: u32) {
   var rng = random.new(seed), pacer = Pacer.new(any_settings(edit rng, 1500))
   for _ in 0..200 {
@@ -117,5 +160,6 @@ test "settings that contradict each other are refused" {
   expect Pacer.new(Settings { echo_ms: -1 }) fails :negative_echo
   expect Pacer.new(Settings { echo_ms: each(840, Int.max_value()) }) fails :waits_too_long
   expect Pacer.new(Settings { av_delay_ms: Int.max_value() }) fails :waits_too_long
+  expect Pacer.new(Settings { racing_rate: each(1, 120) }) fails :racing_rate_too_low
   expect Pacer.new(Settings { echo_ms: 839 }) succeeds
 }

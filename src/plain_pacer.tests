@@ -1,7 +1,7 @@
 // A slow model of the pacer, for other tests to compare with. It looks back over the beats so far,
 // where the real one counts down.
 import random
-import ./pacer { Event, Heard, Mode, Response, Settings }
+import ./pacer { Event, Heard, Mode, Response, Settings, Turn }
 
 // Time 0 is when it was switched on, which counts as a beat on both leads.
 pub data PlainPacer {
@@ -9,6 +9,9 @@ pub data PlainPacer {
   now: Int = 0,
   atrium: List<Beat> = [Beat { at: 0, event: :sensed }],
   ventricle: List<Beat> = [Beat { at: 0, event: :sensed }],
+  // Whether each of the atrium's beats was quick, by the settings of its time.
+  were_quick: List<Bool> = [],
+  racing_since: Int? = none,
 }
 
 pub data Beat { at: Int, event: Event }
@@ -17,10 +20,26 @@ pub fn beat_ms(rate: Int) -> Int { (60_000 + rate - 1) / rate }
 
 pub fn PlainPacer.tick(edit self, heard: Heard) -> Response {
   @now += 1
-  response = Response { atrium: @atrium_event(heard), ventricle: @ventricle_event(heard) }
+  var response = Response { atrium: @atrium_event(heard), ventricle: @ventricle_event(heard) }
+  if response.atrium is not none { response.turn = @judge_beat() }
   if response.atrium is some(event) { @atrium.push(Beat { at: @now, event }) }
   if response.ventricle is some(event) { @ventricle.push(Beat { at: @now, event }) }
   response
+}
+
+fn PlainPacer.judge_beat(edit self) -> Turn? {
+  @were_quick.push(@settings.racing_rate is some(rate) and (@now - latest(@atrium)) * rate < 60_000)
+  if @racing_since is none and @were_quick.last_items(4) == [true, true, true, true] {
+    @racing_since = @now
+    return :race
+  }
+
+  if @racing_since is not none and @were_quick.last_items(4) == [false, false, false, false] {
+    @racing_since = none
+    return :calm
+  }
+
+  none
 }
 
 fn PlainPacer.atrium_event(self, heard: Heard) -> Event? {
@@ -76,13 +95,19 @@ pub fn any_settings(edit rng: random.Rng, lowest_rate: Int) -> Settings {
   base_rate = between(edit rng, lowest_rate, 4 * lowest_rate)
   slowest_ms = beat_ms(base_rate)
   av_delay_ms = between(edit rng, 1, slowest_ms - 1)
+  max_rate = between(edit rng, base_rate + 1, min(6 * base_rate, 60_000))
   Settings {
     base_rate,
-    max_rate: between(edit rng, base_rate + 1, min(6 * base_rate, 60_000)),
+    max_rate,
     av_delay_ms,
     echo_ms: between(edit rng, 0, slowest_ms - av_delay_ms - 1),
     // DDD has the most rules, so it gets the most turns.
     mode: if rng.below(2) == 0 { :ddd } else { Mode.all[rng.below(Mode.all.size)] },
+    racing_rate: if max_rate == 60_000 or rng.below(4) == 0 {
+      none
+    } else {
+      between(edit rng, max_rate + 1, min(2 * max_rate, 60_000))
+    },
   }
 }
 

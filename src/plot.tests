@@ -17,10 +17,10 @@ test "a spike of one millisecond shows, and so does every label" {
 }
 
 test "each lead's labels have a row, and so do the caller's" {
-  marks = List.filled_by(Note.all.size, i => Mark { at_ms: 1 + 60 * i, note: Note.all[i] })
+  marks = List.filled_by(Note.all.size, i => Mark { at_ms: 1 + 50 * i, note: Note.all[i] })
   rows = plot(Strip { first_ms: 1, levels: spike_at(0, 0), marks }, 100, 1)
   expect rows[1..].map(row => row.words().list().join(" "))
-    == ["AS AE AP AP?", "VS VP VP?", "touch block open on off set"]
+    == ["AS AE AP AP? race calm", "VS VP VP?", "touch block open on off set"]
 }
 
 test "a mark from outside the strip's time isn't drawn" {

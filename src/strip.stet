@@ -8,6 +8,8 @@ pub table Note         | label: Str | source: Source {
   atrium_echo          | "AE"       | :atrium
   atrium_paced         | "AP"       | :atrium
   atrium_pulse_lost    | "AP?"      | :atrium
+  race_began           | "race"     | :atrium
+  race_ended           | "calm"     | :atrium
   ventricle_sensed     | "VS"       | :ventricle
   ventricle_paced      | "VP"       | :ventricle
   ventricle_pulse_lost | "VP?"      | :ventricle

@@ -118,12 +118,18 @@ spec fn marks_for(response: Response, atrium: State, ventricle: State, at_ms: In
     some(:paced) => [Mark { at_ms, note: :atrium_pulse_lost }]
   }
 
-  second: [Mark] = match response.ventricle {
+  second: [Mark] = match response.turn {
+    none => []
+    some(:race) => [Mark { at_ms, note: :race_began }]
+    some(:calm) => [Mark { at_ms, note: :race_ended }]
+  }
+
+  third: [Mark] = match response.ventricle {
     none => []
     some(:sensed | :echo) => [Mark { at_ms, note: :ventricle_sensed }]
     some(:paced) if ventricle.can_fire() => [Mark { at_ms, note: :ventricle_paced }]
     some(:paced) => [Mark { at_ms, note: :ventricle_pulse_lost }]
   }
 
-  first + second
+  first + second + third
 }

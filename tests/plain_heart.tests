@@ -45,6 +45,8 @@ fn pace(edit pacer: PlainPacer, leads: Leads, edit tissue: PlainTissue) -> List<
     notes.push(if tissue.stimulate(leads.atrium) { :atrium_paced } else { :atrium_pulse_lost })
   }
 
+  if response.turn == :race { notes.push(:race_began) }
+  if response.turn == :calm { notes.push(:race_ended) }
   if response.ventricle == :sensed { notes.push(:ventricle_sensed) }
   if response.ventricle == :paced {
     has_fired = tissue.stimulate(leads.ventricle)
@@ -153,6 +155,8 @@ test "a heart's marks, cells and lamps agree with a plain model" (seed: u32) {
     expect heart.advance(ms).marks == marks
     expect heart.now_ms == model.tissue.now
     expect heart.pacer()?.settings == model.implant.map(implant => implant.0.settings)
+    expect heart.pacer().map(pacer => pacer.is_racing())
+      == model.implant.map(implant => implant.0.racing_since is not none)
 
     frame = heart.frame()
     for spot in square {

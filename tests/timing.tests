@@ -1,5 +1,5 @@
 // What a visitor sees on the sample heart, as the pacer's settings vary.
-import glowheart { Heart, Leads, Mark, Settings }
+import glowheart { BadSettings, Heart, Leads, Mark, Note, Settings }
 import ../sample
 
 fn listed(marks: [Mark]) -> Text {
@@ -202,4 +202,71 @@ test "in AAI the ventricle doesn't call off the atrium's pulse, and an echo rest
   expect story(edit heart, 1200) == "touch 1000, AP 1000, VS 1000"
   heart.touch(sample.leads.atrium)
   expect story(edit heart, 2500) == "touch 1201, AE 1201, AP 2201"
+}
+
+fn fluttering_heart(settings: Settings) -> Heart {
+  var heart = blocked_heart(settings)
+  heart.set_node(sample.sinus_node, 300)
+  heart
+}
+
+fn is_racing(heart: Heart) -> Bool { heart.pacer() is some(pacer) and pacer.is_racing() }
+
+// Runs the heart up to a time, and lists just the ventricle's pulses and the turns of a race.
+fn outline(edit heart: Heart, until: Int) -> Text {
+  notes: [Note] = [:ventricle_paced, :race_began, :race_ended]
+  listed(heart.advance(until - heart.now_ms).marks.filter(mark => notes.has(mark.note)))
+}
+
+const watchful = Settings { racing_rate: 180 }
+
+test "a fluttering atrium begins a race with its fourth beat" {
+  var heart = fluttering_heart(watchful)
+  expect story(edit heart, 811) == "block 1, on 1, AE 212, AS 412, VP 572, AE 612"
+  expect not is_racing(heart)
+  expect story(edit heart, 812) == "AE 812, race 812"
+  expect is_racing(heart)
+}
+
+test "an atrium at just the racing rate isn't racing" {
+  var heart = fluttering_heart(Settings { racing_rate: 300 })
+  expect outline(edit heart, 12_000) == List.filled_by(20, i => "VP {572 + 600 * i}").join(", ")
+  heart = fluttering_heart(Settings { racing_rate: 299 })
+  expect outline(edit heart, 1100) == "VP 572, race 1012"
+}
+
+test "a racing rate must be above the maximum rate" {
+  var heart = fluttering_heart(watchful)
+  _ = heart.advance(2000)
+  before = copy heart
+  expect heart.start_pacer(sample.leads, Settings {
+    racing_rate: 120,
+  }) fails BadSettings.racing_rate_too_low
+
+  expect heart == before
+  expect heart.start_pacer(sample.leads, Settings { racing_rate: 121 }) succeeds
+}
+
+test "a race is marked between the two leads' marks" {
+  var heart = fluttering_heart(Settings { ..watchful, av_delay_ms: 400 })
+  _ = heart.advance(800)
+  expect story(edit heart, 812) == "AS 812, race 812, VP 812"
+}
+
+test "lost pulses are beats, and end a race" {
+  var heart = fluttering_heart(Settings { ..watchful, mode: :aai })
+  _ = heart.advance(900)
+  heart.block([sample.leads.atrium])
+  heart.remove_node(sample.escape_node)
+  expect story(edit heart, 5000) == "block 901, AP? 1812, AP? 2812, AP? 3812, AP? 4812, calm 4812"
+}
+
+test "a pacer that begins afresh has no race and no quick beats, and marks no calm" {
+  var heart = fluttering_heart(watchful)
+  at = each(700, 900)  // These are after three quick beats, and in a race.
+  _ = heart.advance(at)
+  heart.stop_pacer()
+  heart.start_pacer(sample.leads, Settings { ..watchful, mode: :aai })
+  expect not is_racing(heart)
+  expect outline(edit heart, 2000) == "race {at + 712}"
 }
