@@ -60,7 +60,8 @@ fn instruments(heart: Heart, strip: Strip) -> List<Text> {
     Chamber.all.map(chamber => bar(chamber.name.replace("_", " "), heart.squeeze(chamber), 1000))
   rows.push("")
   if heart.pacer() is some(pacer) {
-    longest_hold_ms = if pacer.settings.mode == :ddi { pacer.slowest_ms } else { pacer.fastest_ms }
+    is_held_back = pacer.settings.mode == :ddi or pacer.is_racing()
+    longest_hold_ms = if is_held_back { pacer.slowest_ms } else { pacer.fastest_ms }
     longest_ms = pacer.slowest_ms + max(pacer.settings.av_delay_ms, longest_hold_ms)
     rows.push(countdown("atrium's wait", pacer.atrium_wait, longest_ms))
     rows.push(countdown("ventricle's wait", pacer.ventricle_wait, longest_ms))

@@ -5,6 +5,9 @@ pub const minute_ms = 60_000
 // This many quick beats in a row begin a race, and as many that aren't quick end it.
 const beats_to_turn = 4
 
+// In a race, each beat of the ventricle holds its next pulse back this much longer.
+const easing_ms = 100
+
 // Beats a minute. The fastest is one for each tick of the clock.
 pub type Rate = Int where 1 <= it <= minute_ms
 
@@ -74,8 +77,11 @@ pub type Rhythm {
   pub readonly is_racing: Bool = false,
   // How many beats in a row have been quick or, in a race, haven't.
   pub readonly streak: Int = 0,
+  // The ventricle's beats in this race. It keeps counting once the hold is at its longest, since
+  // new settings may allow a longer one.
+  pub readonly ventricle_beats: Int = 0,
 }
-  claim 0 <= @streak < beats_to_turn
+  claim 0 <= @streak < beats_to_turn and @ventricle_beats >= 0
 
 pub type Pacer {
   pub readonly settings: Settings,
@@ -98,13 +104,15 @@ pub type Pacer {
   claim @atrium_hold == max(@fastest_ms - @ages.atrium_or_echo, 0)
   claim @ventricle_hold == max(@fastest_ms - @ages.ventricle, 0)
   claim @echo_left == max(@settings.echo_ms - @ages.ventricle, 0)
-  claim (@atrium_wait, @ventricle_wait) == @ages.waits(@settings, @slowest_ms, @fastest_ms)
+  claim (@atrium_wait, @ventricle_wait) == @ages.waits(@settings, @slowest_ms, @fastest_ms, @rhythm)
   claim (@atrium_wait is none) == (@settings.mode == :vvi)
   claim (@ventricle_wait is none) == (@settings.mode == :aai)
   // No wait ends before its lead's hold does, and a display can be scaled to the longest.
   claim if @atrium_wait is some(wait) {
     max(1, @atrium_hold) <= wait
-      and wait <= @slowest_ms + if @settings.mode == :ddi { @slowest_ms } else { @fastest_ms }
+      and wait
+        <= @slowest_ms
+          + if @settings.mode == :ddi or @rhythm.is_racing { @slowest_ms } else { @fastest_ms }
   }
   claim if @ventricle_wait is some(wait) {
     max(1, @ventricle_hold) <= wait <= @slowest_ms + @settings.av_delay_ms
@@ -169,7 +177,7 @@ inline fn timed(
 ) -> Pacer {
   proved require are_valid(settings, slowest_ms, fastest_ms)
 
-  (atrium_wait, ventricle_wait) = ages.waits(settings, slowest_ms, fastest_ms)
+  (atrium_wait, ventricle_wait) = ages.waits(settings, slowest_ms, fastest_ms, rhythm)
   Pacer {
     settings,
     slowest_ms,
@@ -186,9 +194,16 @@ inline fn timed(
 
 // Returns the atrium's wait and the ventricle's. A pulse that new settings have made overdue is due
 // in the next millisecond.
-fn Ages.waits(self, settings: Settings, slowest_ms: Int, fastest_ms: Int) -> (Int?, Int?) {
+fn Ages.waits(
+  self,
+  settings: Settings,
+  slowest_ms: Int,
+  fastest_ms: Int,
+  rhythm: Rhythm,
+) -> (Int?, Int?) {
   // The ventricle's pulse is held back until this long after its last beat.
   hold_ms = match settings.mode {
+    :ddd if rhythm.is_racing => min(fastest_ms + easing_ms * rhythm.ventricle_beats, slowest_ms)
     :ddd => fastest_ms
     :ddi => slowest_ms
     :vvi => return (none, max(slowest_ms - @ventricle, 1))
@@ -240,7 +255,10 @@ pub fn Pacer.tick(edit self, heard: Heard) -> Response {
     response.ventricle = :paced
   }
 
+  // The ventricle goes first, so that a race doesn't count a beat in the millisecond that it
+  // begins.
   var rhythm = copy @rhythm
+  if rhythm.is_racing and response.ventricle is not none { rhythm.ventricle_beats += 1 }
   if response.atrium is not none {
     is_quick = @settings.racing_rate is some(rate) and @ages.atrium_or_echo + 1 < interval_ms(rate)
     response.turn = rhythm.count_atrium_beat(is_quick)

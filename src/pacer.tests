@@ -126,8 +126,9 @@ test "the pacer's own pulses end a race, so in VVI a silent atrium doesn't" {
 
 test "the countdowns say when each pulse comes, if nothing more is heard" (seed: u32) {
   var rng = random.new(seed), pacer = Pacer.new(any_settings(edit rng, 1500))
+  atrium_gap = each(4, 20)  // The shorter one keeps starting races.
   for _ in 0..200 {
-    _ = pacer.tick(Heard { atrium: rng.below(20) == 0, ventricle: rng.below(40) == 0 })
+    _ = pacer.tick(Heard { atrium: rng.below(atrium_gap) == 0, ventricle: rng.below(40) == 0 })
     if rng.below(15) == 0 { pacer.set(any_settings(edit rng, 1500)) }
 
     var left_alone = copy pacer

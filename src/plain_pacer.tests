@@ -71,6 +71,10 @@ fn PlainPacer.ventricle_event(self, heard: Heard) -> Event? {
   }
 
   if @settings.mode == :ddi and not @is_a_beat_since(@ventricle) { return none }
+  if @settings.mode == :ddd and @racing_since is some(began) {
+    hold_ms = beat_ms(@settings.max_rate) + 100 * @ventricle.count(beat => beat.at > began)
+    if @now - latest(@ventricle) < hold_ms and not @is_a_beat_since(@ventricle) { return none }
+  }
 
   start = latest(@ventricle)
   is_behind = @atrium.any(beat => {

@@ -270,3 +270,49 @@ test "a pacer that begins afresh has no race and no quick beats, and marks no ca
   expect not is_racing(heart)
   expect outline(edit heart, 2000) == "race {at + 712}"
 }
+
+const easing_down = "VP 572, race 812, VP 1172, VP 1772, VP 2472, VP 3272, VP 4172"
+
+test "a race eases the ventricle down to the base rate, until the atrium calms" {
+  var heart = fluttering_heart(watchful)
+  expect outline(edit heart, 7000) == "{easing_down}, VP 5172, VP 6172"
+  heart.set_node(sample.sinus_node, 72)
+  expect story(edit heart, 10_500)
+    == "AS 7012, VP 7172, AE 7212, AP 8012, VP 8172, AS 8870, VP 9172, AS 9704, VP 10172"
+  expect is_racing(heart)
+  expect story(edit heart, 12_000) == "AS 10538, calm 10538, VP 10698, AS 11372, VP 11532"
+  expect not is_racing(heart)
+}
+
+test "a race carries on while a knob keeps sending the settings" {
+  var heart = fluttering_heart(watchful), parts = List<Text>()
+  for until in 200..=7000 by 200 {
+    parts.push(outline(edit heart, until))
+    heart.start_pacer(sample.leads, watchful)
+  }
+
+  expect parts.filter(text => text != "").join(", ") == "{easing_down}, VP 5172, VP 6172"
+}
+
+test "once the racing rate is taken away, a race takes four more beats to end" {
+  var heart = fluttering_heart(watchful)
+  expect outline(edit heart, 5000) == easing_down
+  heart.start_pacer(sample.leads)
+  expect story(edit heart, 5800)
+    == "set 5001, AS 5012, VP 5172, AE 5212, AE 5412, AS 5612, calm 5612, VP 5772"
+  expect outline(edit heart, 7000) == "VP 6372, VP 6972"
+}
+
+test "a race doesn't count a beat of the ventricle in the millisecond that it begins" {
+  var heart = fluttering_heart(Settings { ..watchful, av_delay_ms: 400 })
+  expect outline(edit heart, 812) == "race 812, VP 812"
+  heart.start_pacer(sample.leads, Settings { ..watchful, av_delay_ms: 1 })
+  expect outline(edit heart, 2000) == "VP 1312, VP 1912"
+}
+
+test "a race counts the ventricle's beats in any mode, and past the longest hold" {
+  var heart = fluttering_heart(Settings { ..watchful, mode: :vvi })
+  _ = heart.advance(9000)
+  heart.start_pacer(sample.leads, Settings { ..watchful, base_rate: 35 })
+  expect outline(edit heart, 12_000) == "VP 10400, VP 11900"
+}
