@@ -1,7 +1,7 @@
 // A tour of the sample heart, played in a color terminal of at least 100 by 24 characters. With
 // --strips, it just prints each scene's pulse strip.
 import clock { Timer }
-import glowheart { Heart, plot }
+import glowheart { Heart, Settings, plot }
 import ../sample
 import ./screen
 
@@ -20,6 +20,11 @@ table Scene  | caption: Str {
   racing     | "The atrium races at 130 a minute, but the pacer never goes above 120."
   silent     | "The sinus node stops, so the pacer supplies both beats (AP and VP)."
   recovered  | "The heart recovers. Once it beats in time, the pacer only listens (AS and VS)."
+  aai        | "The AV node is blocked again. AAI paces only the atrium, so the ventricles get no help."
+  vvi        | "VVI paces only the ventricle. That keeps the heart going, but out of step."
+  chased     | "Back in DDD, the atrium races at 300 a minute, and the pacer chases it at 100."
+  ridden_out | "Given a racing rate, the pacer notices (race), and eases down to 60 a minute."
+  calmed     | "The atrium slows down. After four unhurried beats (calm), the pacer follows it again."
 }
 
 fn begin(scene: Scene, edit heart: Heart) {
@@ -37,6 +42,18 @@ fn begin(scene: Scene, edit heart: Heart) {
       heart.unblock(sample.av_node)
       heart.set_node(sample.sinus_node, 72)
     }
+    :aai => {
+      heart.block(sample.av_node)
+      heart.set_node(sample.sinus_node, 50)  // This is slow enough for the atrium to be paced.
+      heart.start_pacer(sample.leads, Settings { mode: :aai })
+    }
+    :vvi => heart.start_pacer(sample.leads, Settings { mode: :vvi })
+    :chased => {
+      heart.set_node(sample.sinus_node, 300)
+      heart.start_pacer(sample.leads)
+    }
+    :ridden_out => heart.start_pacer(sample.leads, Settings { racing_rate: 180 })
+    :calmed => heart.set_node(sample.sinus_node, 72)
   }
 }
 

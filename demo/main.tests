@@ -1,3 +1,4 @@
+import glowheart { Note, Strip }
 import system { FakeStdout }
 
 test "the strips tell the story that their captions do" {
@@ -10,9 +11,13 @@ test "the strips tell the story that their captions do" {
   })
 
   expect labels[..7] == ["", "", "", "AS VP", "AS VP", "AP VP", "AS AP VS"]
+  expect labels[7..9] == ["AS AP VS", "AS VP"]
 
   // A node that's switched on waits a whole beat, so the pacer supplies one more before it.
   expect scenes[6].count("AP") == 1
+
+  // A node that's slowed finishes its running wait, so it's heard once more.
+  expect scenes[7].count("AS") == 1
 }
 
 test "a page fits the terminal at every stage of a beat" {
@@ -22,4 +27,43 @@ test "a page fits the terminal at every stage of a beat" {
     strip = heart.advance(100)
     expect screen.page(heart, strip, "").lines().size == 23
   }
+}
+
+test "no caption or label is cut off in any frame of the tour" {
+  var heart = sample.heart(), strip = heart.advance(shown_ms)
+  for scene in Scene.all {
+    expect scene.caption.size < 100
+    begin(scene, edit heart)
+    for _ in 0..scene_ms / frame_ms {
+      strip.extend(heart.advance(frame_ms))
+      strip.keep_last(shown_ms)
+      panel = screen.instruments(heart, strip)
+      expect panel.size <= heart.height() / 2
+      expect panel.all(row => heart.width() + 2 + row.char_count() < 100)
+    }
+  }
+}
+
+fn gaps(strip: Strip, note: Note) -> List<Int> {
+  at = strip.marks.filter(mark => mark.note == note).map(mark => mark.at_ms)
+  List.filled_by(at.size - 1, i => at[i + 1] - at[i])
+}
+
+test "the scenes about modes and races have the rates that their captions give" {
+  var heart = sample.heart(), strips = Map<Scene, Strip>()
+  _ = heart.advance(each(0, shown_ms))  // The played tour starts later than the printed one.
+  for scene in Scene.all {
+    begin(scene, edit heart)
+    strips[scene] = heart.advance(scene_ms)
+    expect (heart.pacer() is some(pacer) and pacer.is_racing()) == (scene == :ridden_out)
+  }
+
+  expect gaps(strips[:aai], :ventricle_sensed).min() == 1875
+  expect gaps(strips[:vvi], :ventricle_paced).max() == 1000
+  expect gaps(strips[:vvi], :ventricle_paced).min() == 1000
+  expect gaps(strips[:chased], :ventricle_paced).last_items(5) == [600, 600, 600, 600, 600]
+  var easing = gaps(strips[:ridden_out], :ventricle_paced)
+  easing.dedup()
+  expect easing == [600, 700, 800, 900, 1000]
+  expect gaps(strips[:calmed], :ventricle_paced).last() == 834
 }

@@ -55,21 +55,23 @@ fn color(frame: Frame, spot: Spot) -> Text {
   }
 }
 
-fn instruments(heart: Heart, strip: Strip) -> List<Text> {
+pub fn instruments(heart: Heart, strip: Strip) -> List<Text> {
   var rows =
     Chamber.all.map(chamber => bar(chamber.name.replace("_", " "), heart.squeeze(chamber), 1000))
-  rows.push("")
   if heart.pacer() is some(pacer) {
+    race = if pacer.is_racing() { ", and a race is on" } else { "" }
+    rows.push("{"mode".pad_end(name_width)}{pacer.settings.mode.name.upper_ascii()}{race}")
+
     is_held_back = pacer.settings.mode == :ddi or pacer.is_racing()
     longest_hold_ms = if is_held_back { pacer.slowest_ms } else { pacer.fastest_ms }
     longest_ms = pacer.slowest_ms + max(pacer.settings.av_delay_ms, longest_hold_ms)
     rows.push(countdown("atrium's wait", pacer.atrium_wait, longest_ms))
     rows.push(countdown("ventricle's wait", pacer.ventricle_wait, longest_ms))
   } else {
-    rows.append(["The pacer is off.", ""])
+    rows.append(["", "The pacer is off.", ""])
   }
 
-  rows.push("")
+  // This leaves five rows for the plot's labels, and a race can need them all.
   rows + plot(strip, 50, 8)
 }
 

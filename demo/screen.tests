@@ -17,3 +17,21 @@ test "the bars fit beside the heart in every millisecond" {
     _ = heart.advance(1)
   }
 }
+
+test "the panel shows the mode, a race and a lead that isn't paced" {
+  (mode, shown) = each(
+    (Mode.ddd, "mode DDD | atrium's wait | ventricle's wait"),
+    (:ddi, "mode DDI | atrium's wait | ventricle's wait"),
+    (:vvi, "mode VVI | atrium's wait not paced | ventricle's wait"),
+    (:aai, "mode AAI | atrium's wait | ventricle's wait not paced"),
+  )
+  var heart = sample.heart()
+  heart.set_node(sample.sinus_node, 300)
+  heart.start_pacer(sample.leads, Settings { mode, racing_rate: 180 })
+  strip = heart.advance(811)
+  rows = instruments(heart, strip)[4..7].map(row => row.replace("█", "").words().list().join(" "))
+  expect rows.join(" | ") == shown
+
+  _ = heart.advance(1)
+  expect instruments(heart, strip)[4].ends_with(", and a race is on")
+}
