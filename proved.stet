@@ -1,7 +1,7 @@
 // The pacer's rules over a whole run, for anything that its leads may hear and however often its
 // settings change. They speak only of what goes in and comes out, and never of its countdowns. This
 // file is only here for its proofs, so users can't import it.
-import ./src/pacer { Ages, Heard, Pacer, Response, Settings, ages_of }
+import ./src/pacer { Ages, Heard, Pacer, Response, Rhythm, Settings, Turn, ages_of, rhythm_of }
 
 // One millisecond of a run. The settings are sent in every one, which is the same as sending them
 // only when they change, as `Pacer.set` claims.
@@ -30,26 +30,85 @@ spec fn beat_ms(rate: Int) -> Int {
   if rate > 0 { (60_000 + rate - 1) / rate } else { 0 }
 }
 
-// The three waits have run out, and the ventricle has answered the atrium's last beat.
-spec fn atrium_is_due(run: [Response], now: Int, settings: Settings) -> Bool {
+spec fn atrium_has_waited(run: [Response], now: Int, ms: Int) -> Bool {
   every time in -1..now {
-    (if atrium_beat(run, time) { now - time >= beat_ms(settings.base_rate) })
-      and (if ventricle_beat(run, time) {
-        now - time >= beat_ms(settings.base_rate) - settings.av_delay_ms
-      })
-      and (if atrium_beat_or_echo(run, time) { now - time >= beat_ms(settings.max_rate) })
-      and not is_unanswered(run, time, now)
+    if atrium_beat_or_echo(run, time) { now - time >= ms }
+  }
+}
+
+spec fn ventricle_has_waited(run: [Response], now: Int, ms: Int) -> Bool {
+  every time in -1..now {
+    if ventricle_beat(run, time) { now - time >= ms }
+  }
+}
+
+spec fn atrium_is_due(run: [Response], now: Int, settings: Settings) -> Bool {
+  base_ms = beat_ms(settings.base_rate)
+  match settings.mode {
+    :vvi => false
+    :aai => atrium_has_waited(run, now, base_ms)
+    // The three waits have run out, and the ventricle has answered the atrium's last beat.
+    :ddd | :ddi => ventricle_has_waited(run, now, base_ms - settings.av_delay_ms)
+      and atrium_has_waited(run, now, beat_ms(settings.max_rate))
+      and every time in -1..now {
+        (if atrium_beat(run, time) { now - time >= base_ms }) and not is_unanswered(run, time, now)
+      }
+  }
+}
+
+spec fn ventricle_is_due(run: [Response], now: Int, settings: Settings) -> Bool {
+  require 0 <= now <= run.size
+
+  base_ms = beat_ms(settings.base_rate)
+  match settings.mode {
+    :aai => false
+    :vvi => ventricle_has_waited(run, now, base_ms)
+    :ddi => may_follow(run, now, settings) and ventricle_has_waited(run, now, base_ms)
+    :ddd => may_follow(run, now, settings)
+      and if beats_in_race(run[..now]) is some(beats) {
+        ventricle_has_waited(run, now, min(beat_ms(settings.max_rate) + 100 * beats, base_ms))
+      }
   }
 }
 
 // The atrium has gone unanswered for the AV delay, and the maximum rate allows a pulse.
-spec fn ventricle_is_due(run: [Response], now: Int, settings: Settings) -> Bool {
+spec fn may_follow(run: [Response], now: Int, settings: Settings) -> Bool {
   (any time in 0..now {
     is_unanswered(run, time, now) and now - time >= settings.av_delay_ms
-  })
-    and every time in -1..now {
-      if ventricle_beat(run, time) { now - time >= beat_ms(settings.max_rate) }
-    }
+  }) and ventricle_has_waited(run, now, beat_ms(settings.max_rate))
+}
+
+// If a run ends in a race, this counts the ventricle's beats after the millisecond when it began.
+spec fn beats_in_race(run: [Response]) -> Int? {
+  last = try run.last()
+  match last.turn {
+    some(:race) => 0
+    some(:calm) => none
+    none => (try beats_in_race(run[..run.size - 1])) + if last.ventricle is none { 0 } else { 1 }
+  }
+}
+
+// Says whether a beat in the atrium right after this run would be quick.
+spec fn is_quick(run: [Response], inputs: [Input]) -> Bool {
+  inputs.get(run.size) is some(input)
+    and input.settings.racing_rate is some(rate)
+    and not atrium_has_waited(run, run.size, beat_ms(rate))
+}
+
+// Counts the atrium's last beats that were all quick, or all not.
+spec fn in_a_row(run: [Response], inputs: [Input], quick: Bool) -> Int {
+  last = run.last() else return 0
+  before = run[..run.size - 1]
+  if last.atrium is none { return in_a_row(before, inputs, quick) }
+  if is_quick(before, inputs) == quick { in_a_row(before, inputs, quick) + 1 } else { 0 }
+}
+
+// What a beat in the atrium does right after this run, if it's the fourth of its kind in a row.
+spec fn right_turn(run: [Response], inputs: [Input]) -> Turn? {
+  quick = is_quick(run, inputs)
+  if in_a_row(run, inputs, quick) + 1 != 4 { return none }
+  if quick and beats_in_race(run) is none { return :race }
+  if not quick and beats_in_race(run) is not none { :calm } else { none }
 }
 
 spec fn is_echo_time(run: [Response], now: Int, settings: Settings) -> Bool {
@@ -57,11 +116,15 @@ spec fn is_echo_time(run: [Response], now: Int, settings: Settings) -> Bool {
 }
 
 // Every beat that's heard is reported. A pulse is sent just when it's due and no beat calls it off.
-spec fn right_response(run: [Response], now: Int, input: Input) -> Response {
+spec fn right_response(run: [Response], now: Int, inputs: [Input]) -> Response {
+  require 0 <= now < min(run.size, inputs.size)
+
+  input = inputs[now]
+  is_called_off = input.heard.ventricle and input.settings.mode != :aai
   Response {
     atrium: if input.heard.atrium {
       if is_echo_time(run, now, input.settings) { :echo } else { :sensed }
-    } else if atrium_is_due(run, now, input.settings) and not input.heard.ventricle {
+    } else if atrium_is_due(run, now, input.settings) and not is_called_off {
       :paced
     } else {
       none
@@ -73,22 +136,25 @@ spec fn right_response(run: [Response], now: Int, input: Input) -> Response {
     } else {
       none
     },
+    turn: if atrium_beat_or_echo(run, now) { right_turn(run[..now], inputs) } else { none },
   }
 }
 
-// No pulse comes before it's due or after, by the settings in force.
+// No pulse comes before it's due or after, by the mode and settings in force, and each race begins
+// and ends with just the right beat.
 pub fn play(first: Settings, inputs: [Input]) -> List<Response> {
   claim succeeds
     == (Pacer.new(first) succeeds and every input in inputs { Pacer.new(input.settings) succeeds })
   claim if succeeds {
     result.size == inputs.size
-      and every now in 0..inputs.size { result[now] == right_response(result, now, inputs[now]) }
+      and every now in 0..inputs.size { result[now] == right_response(result, now, inputs) }
   }
 
   var pacer = Pacer.new(first), run = List<Response>()
   for now, input in inputs {
     invariant run.size == now and are_ages_of(ages_of(pacer), run, now)
-    invariant every time in 0..now { run[time] == right_response(run, time, inputs[time]) }
+    invariant is_rhythm_of(rhythm_of(pacer), run, inputs)
+    invariant every time in 0..now { run[time] == right_response(run, time, inputs) }
 
     pacer.set(input.settings)
     run.push(pacer.tick(input.heard))
@@ -128,13 +194,32 @@ pub fn keeps_to_base_rate(first: Settings, inputs: [Input]) -> List<Response> {
   play(first, inputs)
 }
 
-// The atrium gets at most one pulse a heartbeat. Once it has been sensed or paced, it isn't paced
-// again until the ventricle has beaten.
+// In DDI and VVI, the pacer never drives the ventricle above the base rate either.
+pub fn keeps_ventricle_to_base_rate(first: Settings, inputs: [Input]) -> List<Response> {
+  claim if succeeds {
+    result.size == inputs.size and every now in 0..result.size {
+      every before in -1..now {
+        if inputs[now].settings.mode is :ddi | :vvi
+            and result[now].ventricle == :paced
+            and ventricle_beat(result, before) {
+          now - before >= beat_ms(inputs[now].settings.base_rate)
+        }
+      }
+    }
+  }
+
+  play(first, inputs)
+}
+
+// Except in AAI, the atrium gets at most one pulse a heartbeat. Once it has been sensed or paced,
+// it isn't paced again until the ventricle has beaten.
 pub fn paces_atrium_once(first: Settings, inputs: [Input]) -> List<Response> {
   claim if succeeds {
     result.size == inputs.size and every now in 0..result.size {
       every before in 0..now {
-        if result[now].atrium == :paced and atrium_beat(result, before) {
+        if result[now].atrium == :paced
+            and atrium_beat(result, before)
+            and inputs[now].settings.mode != :aai {
           any then in before..now { ventricle_beat(result, then) }
         }
       }
@@ -145,14 +230,15 @@ pub fn paces_atrium_once(first: Settings, inputs: [Input]) -> List<Response> {
 }
 
 // From any state, and so after any changes, the ventricle never waits too long while the settings
-// stay the same.
+// stay the same, except in AAI.
 pub fn leaves_no_pause(edit pacer: Pacer, heard: [Heard]) -> List<Response> {
   spec settings = old pacer.settings
   spec longest_ms = settings.av_delay_ms
     + max(beat_ms(settings.base_rate), settings.echo_ms + beat_ms(settings.max_rate))
 
   claim result.size == heard.size and every now in 0..result.size {
-    any then in -1..now + 1 { ventricle_beat(result, then) and now - then < longest_ms }
+    settings.mode == :aai
+      or any then in -1..now + 1 { ventricle_beat(result, then) and now - then < longest_ms }
   }
 
   var run = List<Response>()
@@ -196,4 +282,12 @@ spec fn are_ages_of(ages: Ages, run: [Response], now: Int) -> Bool {
           ages.unanswered is some(age) and last - time <= age
         })
     }
+}
+
+// Says whether this is the rhythm of a run's beats.
+spec fn is_rhythm_of(rhythm: Rhythm, run: [Response], inputs: [Input]) -> Bool {
+  rhythm.streak == in_a_row(run, inputs, not rhythm.is_racing) and match beats_in_race(run) {
+    some(beats) => rhythm.is_racing and rhythm.eased_ms == 100 * beats
+    none => not rhythm.is_racing
+  }
 }

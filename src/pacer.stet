@@ -77,11 +77,11 @@ pub type Rhythm {
   pub readonly is_racing: Bool = false,
   // How many beats in a row have been quick or, in a race, haven't.
   pub readonly streak: Int = 0,
-  // The ventricle's beats in this race. It keeps counting once the hold is at its longest, since
-  // new settings may allow a longer one.
-  pub readonly ventricle_beats: Int = 0,
+  // What the ventricle's beats in this race add to its hold. It keeps growing once the hold is at
+  // its longest, since new settings may allow a longer one.
+  pub readonly eased_ms: Int = 0,
 }
-  claim 0 <= @streak < beats_to_turn and @ventricle_beats >= 0
+  claim 0 <= @streak < beats_to_turn and @eased_ms >= 0
 
 pub type Pacer {
   pub readonly settings: Settings,
@@ -127,8 +127,9 @@ spec fn are_valid(settings: Settings, slowest_ms: Int, fastest_ms: Int) -> Bool 
     and settings.av_delay_ms + settings.echo_ms < slowest_ms
 }
 
-// This lets proved.stet tie the ages to a run's beats.
+// These let proved.stet tie the ages and the rhythm to a run's beats.
 pub spec fn ages_of(pacer: Pacer) -> Ages { pacer.ages }
+pub spec fn rhythm_of(pacer: Pacer) -> Rhythm { pacer.rhythm }
 
 // A new pacer acts as if both leads had just heard a beat, so that swapping one pacer for another
 // can't get round the maximum rate.
@@ -139,6 +140,7 @@ pub fn Pacer.new(settings: Settings) -> Pacer fails BadSettings {
       and settings.echo_ms >= 0
       and settings.av_delay_ms + settings.echo_ms < interval_ms(settings.base_rate)
       and if settings.racing_rate is some(rate) { rate > settings.max_rate })
+  claim if succeeds { not result.is_racing() }
 
   slowest_ms = interval_ms(settings.base_rate)
   if settings.max_rate <= settings.base_rate { fail :max_rate_too_low }
@@ -203,7 +205,7 @@ fn Ages.waits(
 ) -> (Int?, Int?) {
   // The ventricle's pulse is held back until this long after its last beat.
   hold_ms = match settings.mode {
-    :ddd if rhythm.is_racing => min(fastest_ms + easing_ms * rhythm.ventricle_beats, slowest_ms)
+    :ddd if rhythm.is_racing => fastest_ms + min(rhythm.eased_ms, slowest_ms - fastest_ms)
     :ddd => fastest_ms
     :ddi => slowest_ms
     :vvi => return (none, max(slowest_ms - @ventricle, 1))
@@ -242,6 +244,10 @@ pub fn Pacer.tick(edit self, heard: Heard) -> Response {
       and counts_down(old @ventricle_wait, @ventricle_wait, result.ventricle)
   }
 
+  // A race is on from the beat that begins it until the one that ends it.
+  claim @is_racing()
+    == if result.turn is some(turn) { turn == :race } else { (old self).is_racing() }
+
   var response = Response { atrium: none, ventricle: none }
   if heard.atrium {
     response.atrium = if @echo_left > 0 { :echo } else { :sensed }
@@ -258,7 +264,7 @@ pub fn Pacer.tick(edit self, heard: Heard) -> Response {
   // The ventricle goes first, so that a race doesn't count a beat in the millisecond that it
   // begins.
   var rhythm = copy @rhythm
-  if rhythm.is_racing and response.ventricle is not none { rhythm.ventricle_beats += 1 }
+  if rhythm.is_racing and response.ventricle is not none { rhythm.eased_ms += easing_ms }
   if response.atrium is not none {
     is_quick = @settings.racing_rate is some(rate) and @ages.atrium_or_echo + 1 < interval_ms(rate)
     response.turn = rhythm.count_atrium_beat(is_quick)
