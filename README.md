@@ -7,7 +7,7 @@ A toy heart of light-up cells, as a Stet package. You draw cells that fire, pass
 ## See it
 
     stet build demo/main.stet -o tmp/demo
-    tmp/demo            # an 84-second tour, for a color terminal of 100 by 24
+    tmp/demo            # a 144-second tour, for a color terminal of 100 by 24
     tmp/demo --strips   # just the pulse strips
 
 ## Use it
@@ -71,7 +71,7 @@ fn main() {
 | `block(spots)`, `unblock(spots)` | Closes or opens a pathway. |
 | `touch(spot)` | Fires a cell in the next millisecond, if it's ready. |
 | `set_node(spot, rate)`, `remove_node(spot)` | Has a cell fire by itself, unless a faster wave keeps reaching it. |
-| `start_pacer(leads, settings)`, `stop_pacer()` | Switches the pacer, or changes its settings. `pacer()` shows its countdowns. |
+| `start_pacer(leads, settings)`, `stop_pacer()` | Switches the pacer, or changes its settings. `pacer()` shows its countdowns, and whether a race is on. |
 | `advance(ms)` | Runs the toy, and returns a Strip with a level for each millisecond and a list of marks. To scroll one, use its `extend` and `keep_last`. |
 | `frame()` | Returns a byte of brightness for each spot: 0 with no cell, 8 blocked, 32 ready, 255 firing, and from up to 191 down to 64 as it rests. |
 | `squeeze(chamber)` | Says how far a chamber has squeezed, from 0 to 1000. |
@@ -87,21 +87,51 @@ A call with a spot that's off the grid, or with settings that contradict each ot
 | `max_rate` | 120 | A pulse is held back until one beat at this rate has passed since that lead's last beat. |
 | `av_delay_ms` | 160 | After the atrium is sensed or paced, the ventricle has this long to follow before it's paced. |
 | `echo_ms` | 280 | For this long after the ventricle beats, a beat in the atrium is taken for an echo and isn't followed. |
+| `mode` | `:ddd` | Which leads are paced, and what they wait for: `:ddd`, `:ddi`, `:vvi` or `:aai`. |
+| `racing_rate` | none | An atrium that keeps beating faster than this is racing. It must be above `max_rate`, or it's refused as `racing_rate_too_low`. |
 
-The atrium's pulse is due at the latest of these:
+### Why two leads?
+
+A heartbeat starts in the upper chambers, the atria, and a moment later the lower ones, the ventricles, do the pumping. The pacer has a lead in each. Both always listen, and the mode says what the pacer does about what they hear.
+
+| Mode | What a visitor sees |
+|-|-|
+| **AAI** | The pacer only starts beats at the top, and trusts the heart to pass them down. If the way is blocked, the ventricles get no help. |
+| **VVI** | The pacer only looks after the bottom. That keeps a blocked heart going, but its top and bottom beat out of step. |
+| **DDD** | The pacer looks after both, and keeps them in step. When the top speeds up, it has the bottom follow, up to the maximum rate. |
+| **DDI** | The pacer looks after both, but never hurries the bottom past the base rate, however fast the top goes. |
+
+Following the top has a catch: if the atrium races, DDD chases it. Give the pacer a racing rate, and it notices after four quick beats, and eases the ventricles down to the base rate. Once the atrium has calmed, it follows again.
+
+### When a pulse is due
+
+In DDD, the atrium's pulse is due at the latest of these:
 - one beat at the base rate after the atrium's last beat, sensed or paced, leaving out echoes;
 - one beat at the base rate, less the AV delay, after the ventricle's last beat;
 - one beat at the maximum rate after the atrium's last beat, counting echoes.
 
 Once the atrium has been sensed or paced, it gets no pulse until the ventricle has beaten. The ventricle's pulse always waits for the atrium. It's due the AV delay after the first atrial beat that follows the ventricle's last and isn't an echo, unless the maximum rate holds it back. So a single beat may be longer than one at the base rate.
 
-A pacer's `atrium_wait` and `ventricle_wait` say in how many milliseconds each lead's next pulse is due, if nothing more is heard. Neither is ever 0, or more than one beat at the base rate plus the longer of the AV delay and one beat at the maximum rate.
+The other modes differ like this:
+- DDI also holds the ventricle's pulse back until one beat at the base rate after its last beat.
+- VVI never paces the atrium. The ventricle's pulse is due one beat at the base rate after its last beat, whatever the atrium does.
+- AAI never paces the ventricle. The atrium's pulse is due one beat at the base rate after its last beat, counting echoes, whatever the ventricle does.
 
-The strip marks `AS` and `VS` for a beat sensed in the atrium or the ventricle, `AP` and `VP` for a pulse, `AE` for an echo, and `AP?` and `VP?` for a pulse whose cell couldn't fire. It also marks each call of `touch`, `block` and `unblock`, and the pacer's `on`, `off` and `set`.
+A pacer's `atrium_wait` and `ventricle_wait` say in how many milliseconds each lead's next pulse is due, if nothing more is heard. A lead that the mode never paces has `none`. Neither is ever 0, or more than one beat at the base rate plus the longer of the AV delay and one beat at the maximum rate, except that in DDI or a race the atrium's may be up to two beats at the base rate.
 
-Starting the pacer while it's running, with both leads where they are, only changes its settings, so a knob can send them as often as it likes. That's marked `set`, and doesn't count as a beat. From the next millisecond, every wait and the echo time go by the new settings, counted from the beats that have already happened. A pulse that's then overdue is sent in that millisecond, unless a beat calls it off. For a Pacer that's outside a Heart, `set(settings)` does the same.
+### A racing atrium
 
-Starting a pacer that's off, or moving a lead, begins afresh and is marked `on`. **That counts as a beat on both leads,** so a beat in the atrium within `echo_ms` is taken for an echo, and a pacer whose leads move more often than it beats never paces.
+A beat in the atrium is *quick* if it comes sooner than one beat at the racing rate after the one before. Sensed beats, echoes and pulses, even lost ones, all count. With no racing rate, none is quick. In every mode, the fourth quick beat in a row begins a race, and the fourth in a row that isn't quick ends it. Each takes effect from the next millisecond, and a pacer's `is_racing()` says whether a race is on.
+
+A race moves pulses only in DDD. There the ventricle's pulse is also held back until this long after its last beat: one beat at the maximum rate, plus 100 ms for each of its beats after the millisecond in which the race began, up to one beat at the base rate.
+
+### Marks and changes
+
+The strip marks `AS` and `VS` for a beat sensed in the atrium or the ventricle, `AP` and `VP` for a pulse, `AE` for an echo, and `AP?` and `VP?` for a pulse whose cell couldn't fire. `race` and `calm` come right after the beat that begins or ends a race, and a Pacer that's outside a Heart gives them as its response's `turn`. The strip also marks each call of `touch`, `block` and `unblock`, and the pacer's `on`, `off` and `set`.
+
+Starting the pacer while it's running, with both leads where they are, only changes its settings, so a knob can send them as often as it likes. That's marked `set`, and doesn't count as a beat. From the next millisecond, every wait and the echo time go by the new settings, counted from the beats that have already happened. A pulse that's then overdue is sent in that millisecond, unless a beat calls it off. That goes for the mode and the racing rate too. A change keeps a race and the counts so far, and doesn't judge old beats again. For a Pacer that's outside a Heart, `set(settings)` does the same.
+
+Starting a pacer that's off, or moving a lead, begins afresh and is marked `on`. **That counts as a beat on both leads,** so a beat in the atrium within `echo_ms` is taken for an echo, and a pacer whose leads move more often than it beats never paces. It has no race and no quick beats, and no `calm` is marked for that or for stopping.
 
 ## Speed
 
@@ -126,18 +156,20 @@ Of a Heart's cells, on a grid of any size (glowheart.stet, in the terms of src/t
 - `set_node` and `remove_node` add or drop the node on just their spot. No other call but `touch` and `advance` changes the nodes or the touches that are waiting.
 - A call that fails has changed nothing.
 
-Of a pacer, from the time it's switched on, for anything that its leads may hear and however often its settings change (proved.stet and src/pacer.stet):
+Of a pacer, from the time it's switched on, for anything that its leads may hear and however often its mode and other settings change (proved.stet and src/pacer.stet):
 - No pulse comes before it's due or after, by the rules above and the settings in force. Each is sent in just that millisecond, unless a beat calls it off.
 - No pulse follows a sensed or paced beat on the same lead faster than the maximum rate.
-- The atrium is never paced sooner than one beat at the base rate after its last beat that wasn't an echo, and at most once between two beats of the ventricle.
-- While the settings stay the same, the ventricle never waits for a sensed beat or a pulse longer than the AV delay plus the longer of these: one beat at the base rate, or the echo time and one beat at the maximum rate.
+- The atrium is never paced sooner than one beat at the base rate after its last beat that wasn't an echo, and except in AAI, at most once between two beats of the ventricle.
+- In DDI and VVI, the ventricle is never paced sooner than one beat at the base rate after its last beat.
+- A race begins and ends with just the beats that the rules above say, and `is_racing()` is true from the one until the other.
+- While the settings stay the same and the mode isn't AAI, the ventricle never waits for a sensed beat or a pulse longer than the AV delay plus the longer of these: one beat at the base rate, or the echo time and one beat at the maximum rate.
 - It reports each beat that it hears, and sends no pulse on top of one. It calls a beat an echo exactly when that's in the atrium, within `echo_ms` after the ventricle's.
 - Sending the same settings again leaves the pacer just as it was, and so do settings that it refuses.
-- `atrium_wait` and `ventricle_wait` say when each pulse comes if nothing more is heard, and keep to the limits above.
+- `atrium_wait` and `ventricle_wait` say when each pulse comes if nothing more is heard, and keep to the limits above. Each is `none` just when the mode never paces its lead.
 
 Of the pacer in a Heart (glowheart.stet):
 - In each millisecond it takes one step, hears just the cells under its leads that fired without it, and sends its pulses to those two cells alone.
-- That millisecond's marks say just what it sensed and sent. A pulse is marked `AP?` or `VP?` exactly when its cell couldn't fire.
+- That millisecond's marks say just what it sensed and sent, and whether a race began or ended. A pulse is marked `AP?` or `VP?` exactly when its cell couldn't fire.
 - `start_pacer` accepts all valid leads and settings, and on a running pacer's own leads it only changes the settings. Otherwise it puts a new pacer in place of any other. Only that call, `stop_pacer` and `advance` change the pacer.
 
 Of the clock: `advance(ms)` moves it on by `ms`, and returns a level for each of them.
@@ -148,7 +180,8 @@ Of the clock: `advance(ms)` moves it on by `ms`, and returns a level for each of
 - The pacer's proofs are about one pacer, so they don't limit a pause that spans a moved lead or a time when it's off. The maximum rate is tested while pacers are swapped.
 - When a node is due, the marks for what the caller does, the lamps' brightness and each chamber's count of busy cells are compared with plain models.
 - Where a plot puts its labels is tested on generated marks. Chamber movements, the strip's line, scrolling, the rest of the plot and the sample heart have example tests.
-- With no sinus node, the sample heart is tested at generated base rates: it's paced at that rate whatever the AV delay, and on the other default settings it recovers from a touch on either lead. That the tour's bars fit is tested too.
+- With no sinus node, the sample heart is tested at generated base rates: it's paced at that rate whatever the AV delay, and on the other default settings it recovers from a touch on either lead.
+- That the tour's scenes match their captions, and that its bars and labels fit the screen, is tested.
 - test/wall.stet checks that a million calls, or a plot of two million marks, take seconds and not minutes.
 
 Indexes and sums that aren't proved are checked at run time. It's a panic to pass a rate outside 1 to 60,000 or a cell's time outside its range, to read a frame off its grid, or to extend a strip with one that doesn't come right after it.
