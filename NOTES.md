@@ -1,21 +1,25 @@
 # Notes
 
 ## Open questions
-None.
+- Should pedaling ever take the pacer past its maximum rate? The working beat can be shorter than one beat at that rate, as it is with an effort above 60 on the default settings. Going by it alone would break SPEC.md and rule 4 in VVI, AAI, DDI and a race. So for now the effort is accepted, and each pulse is still held back to the maximum rate. Every other wait goes by the working beat as it is.
 
 ## Rules that must always hold
 1. A resting cell never fires until its countdown ends, whatever is drawn, blocked or paced meanwhile.
 2. A pulse only moves from a cell to one beside it, and never through a blocked cell or a gap.
 3. No pulse comes before it's due or after, by the mode and settings in force, however often they change. So sending the same settings again moves no pulse. Except in AAI, the atrium gets at most one in a heartbeat.
-4. Neither lead's pulses ever exceed the maximum rate that's in force.
-5. While the settings stay the same and the mode isn't AAI, the ventricle never waits longer than the AV delay plus the longer of these: one beat at the base rate, or the echo time and one beat at the maximum rate.
-6. The atrium is never paced sooner than one beat at the base rate after its last beat that wasn't an echo.
+4. Neither lead's pulses ever exceed the maximum rate that's in force, whatever the effort.
+5. While the settings stay the same and the mode isn't AAI, the ventricle never waits longer than the AV delay plus the longer of these: the working beat, or the echo time and one beat at the maximum rate.
+6. The atrium is never paced sooner than one working beat after its last beat that wasn't an echo.
 7. Lamps, chambers, pacer and strip share one clock, so the show is the same however its time is cut into calls.
 8. The strip's marks are true: a pulse is marked as lost just when its cell couldn't fire.
-9. In DDI and VVI, the ventricle is never paced faster than the base rate.
+9. In DDI and VVI, the ventricle is never paced sooner than one working beat after its last beat.
 10. VVI never paces the atrium, and AAI never paces the ventricle.
+11. With an effort of 0, the working beat is one beat at the base rate, so effort changes nothing in the show.
+12. At any moment, raising the effort never makes either lead's countdown longer.
+13. No effort from 0 to 100 is ever refused, or changes whether the other settings are.
 
 ## Other rules
+- If the effort is out of range and another setting is wrong too, the refusal gives the other's reason.
 - A rate's beat is rounded up to a whole millisecond, so rounding may slow it by a hair, and never speeds it up.
 - In DDD and DDI, a beat in the ventricle calls off both pulses. A beat sensed in the atrium calls off only the atrium's, and an echo calls off neither.
 - If both leads beat in the same millisecond, the ventricle has answered the atrium, so no AV delay starts.
@@ -25,7 +29,7 @@ None.
 - `race` and `calm` are the atrium's marks. They come before a mark for the ventricle in the same millisecond, and a plot puts them with the atrium's labels.
 - Only beats end a race. So in VVI, where nothing paces the atrium, a race stays on for as long as the atrium is silent.
 - A pulse that's lost still counts as a beat for the pacer's timers, and isn't tried again.
-- In every mode, the maximum rate must be above the base rate, the AV delay and the echo time must add up to less than a beat at the base rate, and the two leads must be on different spots.
+- In every mode, the maximum rate must be above the base rate, the AV delay and the echo time must add up to less than a beat at the base rate, and the two leads must be on different spots. The effort plays no part in these.
 - Blocks and nodes belong to spots, so they stay when a cell is erased or redrawn. So does a running countdown. A cell that's redrawn while it fires takes the new cell's rest.
 - A cell that's blocked or erased while it fires doesn't pass its pulse on, unless it's back in time. A blocked cell still squeezes its chamber until its countdown ends.
 - A new node waits one whole beat before it first fires. Changing a node's rate leaves the running wait alone, unless that's longer than a whole new beat, which it's then cut to. A node whose cell can't fire loses that beat.
