@@ -8,6 +8,8 @@ const beats_to_turn = 4
 // In a race, each beat of the ventricle holds its next pulse back this much longer.
 const easing_ms = 100
 
+const max_effort = 100
+
 // Beats a minute. The fastest is one for each tick of the clock.
 pub type Rate = Int where 1 <= it <= minute_ms
 
@@ -28,6 +30,8 @@ pub data Settings {
   mode: Mode = :ddd,
   // A beat in the atrium is quick if it follows the last one faster than this.
   racing_rate: Rate? = none,
+  // Beats a minute that exercise adds to the base rate, from 0 to 100.
+  effort: Int = 0,
 }
 
 pub type BadSettings =
@@ -36,6 +40,7 @@ pub type BadSettings =
   | negative_echo
   | waits_too_long
   | racing_rate_too_low
+  | effort_out_of_range
 
 BadSettings is Shown {
   fn text(self) -> Text {
@@ -45,6 +50,7 @@ BadSettings is Shown {
       :negative_echo => "echo_ms can't be negative"
       :waits_too_long => "av_delay_ms and echo_ms must add up to less than one beat at base_rate"
       :racing_rate_too_low => "racing_rate must be above max_rate"
+      :effort_out_of_range => "effort must be from 0 to {max_effort}"
     }
   }
 }
@@ -139,6 +145,7 @@ pub fn Pacer.new(settings: Settings) -> Pacer fails BadSettings {
       and settings.av_delay_ms >= 1
       and settings.echo_ms >= 0
       and settings.av_delay_ms + settings.echo_ms < interval_ms(settings.base_rate)
+      and 0 <= settings.effort <= 100
       and if settings.racing_rate is some(rate) { rate > settings.max_rate })
   claim if succeeds { not result.is_racing() }
 
@@ -148,6 +155,7 @@ pub fn Pacer.new(settings: Settings) -> Pacer fails BadSettings {
   if settings.echo_ms < 0 { fail :negative_echo }
   if settings.echo_ms >= slowest_ms - settings.av_delay_ms { fail :waits_too_long }
   if settings.racing_rate is some(rate) and rate <= settings.max_rate { fail :racing_rate_too_low }
+  if not (0 <= settings.effort <= max_effort) { fail :effort_out_of_range }
 
   timed(settings, slowest_ms, interval_ms(settings.max_rate), Ages {}, Rhythm {})
 }

@@ -164,3 +164,21 @@ test "settings that contradict each other are refused" {
   expect Pacer.new(Settings { racing_rate: each(1, 120) }) fails :racing_rate_too_low
   expect Pacer.new(Settings { echo_ms: 839 }) succeeds
 }
+
+test "an effort outside 0 to 100 is refused" {
+  effort = each(Int.min_value(), -1, 101, Int.max_value())
+  expect Pacer.new(Settings { effort }) fails :effort_out_of_range
+  expect Pacer.new(Settings { effort, echo_ms: -1 }) fails :negative_echo
+}
+
+test "every effort from 0 to 100 is accepted, and the other settings are judged without it" {
+  effort = each(0..=100)
+  settings = each(
+    Settings { effort, echo_ms: 839 },
+    Settings { effort, max_rate: 61, racing_rate: 62 },
+    Settings { effort, base_rate: 59_999, max_rate: 60_000, av_delay_ms: 1, echo_ms: 0 },
+  )
+  expect Pacer.new(settings).settings == settings
+  expect Pacer.new(Settings { effort, echo_ms: 840 }) fails :waits_too_long
+  expect Pacer.new(Settings { effort, base_rate: 120 }) fails :max_rate_too_low
+}
