@@ -14,13 +14,13 @@ const max_effort = 100
 pub type Rate = Int where 1 <= it <= minute_ms
 
 // DDD paces both leads, and has the ventricle follow the atrium. DDI follows it no faster than the
-// base rate. VVI paces only the ventricle and AAI only the atrium, each by its own beats alone.
+// working beat. VVI paces only the ventricle and AAI only the atrium, each by its own beats alone.
 pub type Mode = ddd | ddi | vvi | aai
 
 pub data Settings {
-  // A heart that doesn't beat by itself is paced at this rate.
+  // A heart that doesn't beat by itself is paced at this rate, plus the effort.
   base_rate: Rate = 60,
-  // A lead's pulse never follows the last beat there more quickly than this.
+  // A lead's pulse never follows the last beat there more quickly than this, whatever the effort.
   max_rate: Rate = 120,
   // How long the ventricle is given to follow a beat of the atrium.
   av_delay_ms: Int = 160,
@@ -94,6 +94,8 @@ pub type Pacer {
   // One beat at the base rate, and one at the maximum rate.
   pub readonly slowest_ms: Int,
   pub readonly fastest_ms: Int,
+  // The working beat, which the waits go by. Effort can make it shorter than `fastest_ms`.
+  pub readonly working_ms: Int,
   // In how many milliseconds each lead's next pulse is due, if nothing more is heard. It's none for
   // a lead that the mode never paces.
   pub readonly atrium_wait: Int?,
@@ -105,32 +107,39 @@ pub type Pacer {
   ages: Ages,
   rhythm: Rhythm,
 }
-  claim are_valid(@settings, @slowest_ms, @fastest_ms)
+  claim are_valid(@settings, @slowest_ms, @fastest_ms, @working_ms)
+  claim @working_ms <= @slowest_ms and if @settings.effort == 0 { @working_ms == @slowest_ms }
   // The countdowns depend on nothing but the settings and the beats.
   claim @atrium_hold == max(@fastest_ms - @ages.atrium_or_echo, 0)
   claim @ventricle_hold == max(@fastest_ms - @ages.ventricle, 0)
   claim @echo_left == max(@settings.echo_ms - @ages.ventricle, 0)
-  claim (@atrium_wait, @ventricle_wait) == @ages.waits(@settings, @slowest_ms, @fastest_ms, @rhythm)
+  claim (@atrium_wait, @ventricle_wait) == @ages.waits(@settings, @working_ms, @fastest_ms, @rhythm)
   claim (@atrium_wait is none) == (@settings.mode == :vvi)
   claim (@ventricle_wait is none) == (@settings.mode == :aai)
   // No wait ends before its lead's hold does, and a display can be scaled to the longest.
   claim if @atrium_wait is some(wait) {
     max(1, @atrium_hold) <= wait
       and wait
-        <= @slowest_ms
-          + if @settings.mode == :ddi or @rhythm.is_racing { @slowest_ms } else { @fastest_ms }
+        <= @working_ms
+          + if @settings.mode == :ddi or @rhythm.is_racing {
+            max(@working_ms, @fastest_ms)
+          } else {
+            @fastest_ms
+          }
   }
   claim if @ventricle_wait is some(wait) {
-    max(1, @ventricle_hold) <= wait <= @slowest_ms + @settings.av_delay_ms
+    max(1, @ventricle_hold) <= wait <= max(@working_ms, @fastest_ms) + @settings.av_delay_ms
   }
 
-spec fn are_valid(settings: Settings, slowest_ms: Int, fastest_ms: Int) -> Bool {
+spec fn are_valid(settings: Settings, slowest_ms: Int, fastest_ms: Int, working_ms: Int) -> Bool {
   slowest_ms == interval_ms(settings.base_rate)
     and fastest_ms == interval_ms(settings.max_rate)
     and 1 <= fastest_ms <= slowest_ms
     and settings.av_delay_ms >= 1
     and settings.echo_ms >= 0
     and settings.av_delay_ms + settings.echo_ms < slowest_ms
+    and 0 <= settings.effort <= max_effort
+    and working_ms == working_beat_ms(settings)
 }
 
 // These let proved.stet tie the ages and the rhythm to a run's beats.
@@ -157,7 +166,14 @@ pub fn Pacer.new(settings: Settings) -> Pacer fails BadSettings {
   if settings.racing_rate is some(rate) and rate <= settings.max_rate { fail :racing_rate_too_low }
   if not (0 <= settings.effort <= max_effort) { fail :effort_out_of_range }
 
-  timed(settings, slowest_ms, interval_ms(settings.max_rate), Ages {}, Rhythm {})
+  fastest_ms = interval_ms(settings.max_rate)
+  timed(settings, slowest_ms, fastest_ms, working_beat_ms(settings), Ages {}, Rhythm {})
+}
+
+// One beat at the base rate plus the effort, but long enough for the AV delay and the echo time.
+fn working_beat_ms(settings: Settings) -> Int {
+  rate = settings.base_rate + settings.effort  // This may be too high for a Rate.
+  max(minute_ms.ceil_div(rate), settings.av_delay_ms + settings.echo_ms + 1)
 }
 
 // Changes the settings from the next millisecond. The waits still count from the same beats, and
@@ -171,7 +187,7 @@ pub fn Pacer.set(edit self, settings: Settings) fails BadSettings {
   claim if fails or settings == old @settings { self == old self }
 
   checked = Pacer.new(settings)
-  self = timed(settings, checked.slowest_ms, checked.fastest_ms, @ages, @rhythm)
+  self = timed(settings, checked.slowest_ms, checked.fastest_ms, checked.working_ms, @ages, @rhythm)
 }
 
 // Says whether a race is on.
@@ -182,16 +198,18 @@ inline fn timed(
   settings: Settings,
   slowest_ms: Int,
   fastest_ms: Int,
+  working_ms: Int,
   ages: Ages,
   rhythm: Rhythm,
 ) -> Pacer {
-  proved require are_valid(settings, slowest_ms, fastest_ms)
+  proved require are_valid(settings, slowest_ms, fastest_ms, working_ms)
 
-  (atrium_wait, ventricle_wait) = ages.waits(settings, slowest_ms, fastest_ms, rhythm)
+  (atrium_wait, ventricle_wait) = ages.waits(settings, working_ms, fastest_ms, rhythm)
   Pacer {
     settings,
     slowest_ms,
     fastest_ms,
+    working_ms,
     atrium_wait,
     ventricle_wait,
     atrium_hold: max(fastest_ms - ages.atrium_or_echo, 0),
@@ -207,23 +225,26 @@ inline fn timed(
 fn Ages.waits(
   self,
   settings: Settings,
-  slowest_ms: Int,
+  working_ms: Int,
   fastest_ms: Int,
   rhythm: Rhythm,
 ) -> (Int?, Int?) {
+  // However hard the effort, no lead is paced faster than the maximum rate.
+  beat_ms = max(working_ms, fastest_ms)
+
   // The ventricle's pulse is held back until this long after its last beat.
   hold_ms = match settings.mode {
-    :ddd if rhythm.is_racing => fastest_ms + min(rhythm.eased_ms, slowest_ms - fastest_ms)
+    :ddd if rhythm.is_racing => fastest_ms + min(rhythm.eased_ms, beat_ms - fastest_ms)
     :ddd => fastest_ms
-    :ddi => slowest_ms
-    :vvi => return (none, max(slowest_ms - @ventricle, 1))
-    :aai => return (max(slowest_ms - @atrium_or_echo, 1), none)
+    :ddi => beat_ms
+    :vvi => return (none, max(beat_ms - @ventricle, 1))
+    :aai => return (max(beat_ms - @atrium_or_echo, 1), none)
   }
 
   av_delay_ms = settings.av_delay_ms
-  atrium_soonest = max(max(slowest_ms - @atrium, fastest_ms - @atrium_or_echo), 1)
+  atrium_soonest = max(max(working_ms - @atrium, fastest_ms - @atrium_or_echo), 1)
   ventricle_soonest = max(hold_ms - @ventricle, 1)
-  after_ventricle_ms = slowest_ms - av_delay_ms
+  after_ventricle_ms = working_ms - av_delay_ms
 
   // The leads take turns, so the later pulse counts from the earlier one.
   if @unanswered is some(age) {
@@ -278,7 +299,7 @@ pub fn Pacer.tick(edit self, heard: Heard) -> Response {
     response.turn = rhythm.count_atrium_beat(is_quick)
   }
 
-  self = timed(@settings, @slowest_ms, @fastest_ms, @ages.after(response), rhythm)
+  self = timed(@settings, @slowest_ms, @fastest_ms, @working_ms, @ages.after(response), rhythm)
   response
 }
 

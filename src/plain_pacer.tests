@@ -50,12 +50,12 @@ fn PlainPacer.atrium_event(self, heard: Heard) -> Event? {
 
   if @settings.mode == :vvi { return none }
   if @settings.mode == :aai {
-    return if @is_a_beat_since(@atrium) { :paced } else { none }
+    return if @is_a_beat_since(@atrium) and @is_slow_enough(@atrium) { :paced } else { none }
   }
 
   has_beaten = @atrium.any(beat => beat.at > start and beat.event != :echo)
-  has_waited = @now - start >= beat_ms(@settings.base_rate) - @settings.av_delay_ms
-    and @atrium.all(beat => beat.event == :echo or @now - beat.at >= beat_ms(@settings.base_rate))
+  has_waited = @now - start >= @working_beat_ms() - @settings.av_delay_ms
+    and @atrium.all(beat => beat.event == :echo or @now - beat.at >= @working_beat_ms())
   if has_waited and not has_beaten and not heard.ventricle and @is_slow_enough(@atrium) {
     return :paced
   }
@@ -67,7 +67,7 @@ fn PlainPacer.ventricle_event(self, heard: Heard) -> Event? {
   if heard.ventricle { return :sensed }
   if @settings.mode == :aai { return none }
   if @settings.mode == :vvi {
-    return if @is_a_beat_since(@ventricle) { :paced } else { none }
+    return if @is_a_beat_since(@ventricle) and @is_slow_enough(@ventricle) { :paced } else { none }
   }
 
   if @settings.mode == :ddi and not @is_a_beat_since(@ventricle) { return none }
@@ -89,7 +89,13 @@ fn PlainPacer.is_slow_enough(self, beats: [Beat]) -> Bool {
 }
 
 fn PlainPacer.is_a_beat_since(self, beats: [Beat]) -> Bool {
-  (@now - latest(beats)) * @settings.base_rate >= 60_000
+  @now - latest(beats) >= @working_beat_ms()
+}
+
+fn PlainPacer.working_beat_ms(self) -> Int {
+  ms = beat_ms(@settings.base_rate + @settings.effort)
+  sum_ms = @settings.av_delay_ms + @settings.echo_ms
+  if sum_ms < ms { ms } else { sum_ms + 1 }
 }
 
 fn latest(beats: [Beat]) -> Int { beats[beats.size - 1].at }
@@ -112,6 +118,7 @@ pub fn any_settings(edit rng: random.Rng, lowest_rate: Int) -> Settings {
     } else {
       between(edit rng, max_rate + 1, min(2 * max_rate, 60_000))
     },
+    effort: if rng.below(3) == 0 { 0 } else { between(edit rng, 0, 100) },
   }
 }
 
