@@ -25,6 +25,7 @@ table Scene  | caption: Str {
   chased     | "Back in DDD, the atrium races at 300 a minute, and the pacer chases it at 100."
   ridden_out | "Given a racing rate, the pacer notices (race), and eases down to 60 a minute."
   calmed     | "The atrium slows down. After four unhurried beats (calm), the pacer follows it again."
+  pedaling   | "The sinus node stops, and a visitor pedals. An effort of 40 takes the pacer from 60 to 100."
 }
 
 fn begin(scene: Scene, edit heart: Heart) {
@@ -54,6 +55,10 @@ fn begin(scene: Scene, edit heart: Heart) {
     }
     :ridden_out => heart.start_pacer(sample.leads, Settings { racing_rate: 180 })
     :calmed => heart.set_node(sample.sinus_node, 72)
+    :pedaling => {
+      heart.remove_node(sample.sinus_node)
+      heart.start_pacer(sample.leads, Settings { racing_rate: 180, effort: 40 })
+    }
   }
 }
 

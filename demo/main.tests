@@ -12,6 +12,7 @@ test "the strips tell the story that their captions do" {
 
   expect labels[..7] == ["", "", "", "AS VP", "AS VP", "AP VP", "AS AP VS"]
   expect labels[7..9] == ["AS AP VS", "AS VP"]
+  expect labels[12] == "AP VP"
 
   // A node that's switched on waits a whole beat, so the pacer supplies one more before it.
   expect scenes[6].count("AP") == 1
@@ -49,13 +50,14 @@ fn gaps(strip: Strip, note: Note) -> List<Int> {
   List.filled_by(at.size - 1, i => at[i + 1] - at[i])
 }
 
-test "the scenes about modes and races have the rates that their captions give" {
+test "the scenes about modes, races and effort have the rates that their captions give" {
   var heart = sample.heart(), strips = Map<Scene, Strip>()
   _ = heart.advance(each(0, shown_ms))  // The played tour starts later than the printed one.
   for scene in Scene.all {
     begin(scene, edit heart)
     strips[scene] = heart.advance(scene_ms)
     expect (heart.pacer() is some(pacer) and pacer.is_racing()) == (scene == :ridden_out)
+    expect screen.page(heart, strips[scene], "").contains("effort 40") == (scene == :pedaling)
   }
 
   expect gaps(strips[:aai], :ventricle_sensed).min() == 1875
@@ -66,4 +68,5 @@ test "the scenes about modes and races have the rates that their captions give" 
   easing.dedup()
   expect easing == [600, 700, 800, 900, 1000]
   expect gaps(strips[:calmed], :ventricle_paced).last() == 834
+  expect gaps(strips[:pedaling], each(:atrium_paced, :ventricle_paced)).last_items(8) == [600; 8]
 }

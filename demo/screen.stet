@@ -1,5 +1,5 @@
 // Draws the sample heart and its instruments with a terminal's escape codes.
-import glowheart { Chamber, Frame, Heart, Spot, Strip, plot }
+import glowheart { Chamber, Frame, Heart, Pacer, Spot, Strip, plot }
 
 pub const clear = "\u{1b}[2J"
 const home = "\u{1b}[H"
@@ -59,8 +59,7 @@ pub fn instruments(heart: Heart, strip: Strip) -> List<Text> {
   var rows =
     Chamber.all.map(chamber => bar(chamber.name.replace("_", " "), heart.squeeze(chamber), 1000))
   if heart.pacer() is some(pacer) {
-    race = if pacer.is_racing() { ", and a race is on" } else { "" }
-    rows.push("{"mode".pad_end(name_width)}{pacer.settings.mode.name.upper_ascii()}{race}")
+    rows.push("{"mode".pad_end(name_width)}{status(pacer)}")
 
     is_held_back = pacer.settings.mode == :ddi or pacer.is_racing()
     longest_hold_ms = if is_held_back { pacer.slowest_ms } else { pacer.fastest_ms }
@@ -73,6 +72,17 @@ pub fn instruments(heart: Heart, strip: Strip) -> List<Text> {
 
   // This leaves five rows for the plot's labels, and a race can need them all.
   rows + plot(strip, 50, 8)
+}
+
+// The panel has no row to spare, so the effort shares the mode's, and a race then gets fewer words.
+fn status(pacer: Pacer) -> Text {
+  mode = pacer.settings.mode.name.upper_ascii()
+  match (pacer.settings.effort, pacer.is_racing()) {
+    (0, false) => mode
+    (0, true) => "{mode}, and a race is on"
+    (effort, false) => "{mode}, effort {effort}"
+    (effort, true) => "{mode}, effort {effort}, in a race"
+  }
 }
 
 fn countdown(name: Str, wait: Int?, longest_ms: Int) -> Text {

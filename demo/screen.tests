@@ -9,6 +9,7 @@ test "the bars fit beside the heart in every millisecond" {
     av_delay_ms: each(1, 160, 700),
     mode: each(Mode.all),
     racing_rate: 125,
+    effort: each(0, 100),
   })
 
   strip = heart.advance(0)
@@ -34,4 +35,16 @@ test "the panel shows the mode, a race and a lead that isn't paced" {
 
   _ = heart.advance(1)
   expect instruments(heart, strip)[4].ends_with(", and a race is on")
+}
+
+test "the panel shows an effort that isn't 0, with or without a race" {
+  effort = each(1, 100)
+  var heart = sample.heart()
+  heart.set_node(sample.sinus_node, 300)
+  heart.start_pacer(sample.leads, Settings { racing_rate: 180, effort })
+  strip = heart.advance(811)
+  expect instruments(heart, strip)[4] == "mode              DDD, effort {effort}"
+
+  _ = heart.advance(1)
+  expect instruments(heart, strip)[4] == "mode              DDD, effort {effort}, in a race"
 }
