@@ -394,6 +394,16 @@ test "no effort takes a lead past the maximum rate, in any mode" {
   expect story(edit heart, 1500) == "block 1, on 1, {marks}"
 }
 
+type Effort = Int where 0 <= it <= 100
+
+test "no touch leaves a heart beating backward while a visitor pedals" (effort: Effort, at: u16) {
+  var heart = without_sinus_node(Settings { effort })
+  _ = heart.advance(at % 3000)
+  heart.touch(each(sample.leads.atrium, sample.leads.ventricle))
+  _ = heart.advance(3000)
+  expect labels(edit heart, 2000) == ["AP", "VS"]
+}
+
 test "no effort has a fluttering atrium followed past the maximum rate, in DDI or a race" {
   var heart =
     fluttering_heart(Settings { ..watchful, mode: each(:ddd, :ddi), echo_ms: 0, effort: 100 })
