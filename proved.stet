@@ -30,6 +30,15 @@ spec fn beat_ms(rate: Int) -> Int {
   if rate > 0 { (60_000 + rate - 1) / rate } else { 0 }
 }
 
+// One beat at the base rate plus the effort, unless the AV delay and the echo time don't fit in it.
+spec fn working_beat(settings: Settings) -> Int {
+  opaque
+
+  ms = beat_ms(settings.base_rate + settings.effort)
+  sum_ms = settings.av_delay_ms + settings.echo_ms
+  if sum_ms < ms { ms } else { sum_ms + 1 }
+}
+
 spec fn atrium_has_waited(run: [Response], now: Int, ms: Int) -> Bool {
   every time in -1..now {
     if atrium_beat_or_echo(run, time) { now - time >= ms }
@@ -43,15 +52,17 @@ spec fn ventricle_has_waited(run: [Response], now: Int, ms: Int) -> Bool {
 }
 
 spec fn atrium_is_due(run: [Response], now: Int, settings: Settings) -> Bool {
-  base_ms = beat_ms(settings.base_rate)
+  working_ms = working_beat(settings)
   match settings.mode {
     :vvi => false
-    :aai => atrium_has_waited(run, now, base_ms)
+    :aai => atrium_has_waited(run, now, working_ms)
+      and atrium_has_waited(run, now, beat_ms(settings.max_rate))
     // The three waits have run out, and the ventricle has answered the atrium's last beat.
-    :ddd | :ddi => ventricle_has_waited(run, now, base_ms - settings.av_delay_ms)
+    :ddd | :ddi => ventricle_has_waited(run, now, working_ms - settings.av_delay_ms)
       and atrium_has_waited(run, now, beat_ms(settings.max_rate))
       and every time in -1..now {
-        (if atrium_beat(run, time) { now - time >= base_ms }) and not is_unanswered(run, time, now)
+        (if atrium_beat(run, time) { now - time >= working_ms })
+          and not is_unanswered(run, time, now)
       }
   }
 }
@@ -59,14 +70,15 @@ spec fn atrium_is_due(run: [Response], now: Int, settings: Settings) -> Bool {
 spec fn ventricle_is_due(run: [Response], now: Int, settings: Settings) -> Bool {
   require 0 <= now <= run.size
 
-  base_ms = beat_ms(settings.base_rate)
+  working_ms = working_beat(settings)
   match settings.mode {
     :aai => false
-    :vvi => ventricle_has_waited(run, now, base_ms)
-    :ddi => may_follow(run, now, settings) and ventricle_has_waited(run, now, base_ms)
+    :vvi => ventricle_has_waited(run, now, working_ms)
+      and ventricle_has_waited(run, now, beat_ms(settings.max_rate))
+    :ddi => may_follow(run, now, settings) and ventricle_has_waited(run, now, working_ms)
     :ddd => may_follow(run, now, settings)
       and if beats_in_race(run[..now]) is some(beats) {
-        ventricle_has_waited(run, now, min(beat_ms(settings.max_rate) + 100 * beats, base_ms))
+        ventricle_has_waited(run, now, min(beat_ms(settings.max_rate) + 100 * beats, working_ms))
       }
   }
 }
@@ -157,7 +169,16 @@ pub fn play(first: Settings, inputs: [Input]) -> List<Response> {
     invariant every time in 0..now { run[time] == right_response(run, time, inputs) }
 
     pacer.set(input.settings)
+    prove pacer.working_ms == working_beat(input.settings)
+    prove pacer.fastest_ms == beat_ms(input.settings.max_rate)
+    prove (pacer.atrium_wait == 1) == atrium_is_due(run, now, input.settings)
+    prove (pacer.ventricle_wait == 1) == ventricle_is_due(run, now, input.settings)
+    spec before = run
     run.push(pacer.tick(input.heard))
+    prove run[now] == right_response(run, now, inputs)
+    prove every time in 0..now {
+      right_response(run, time, inputs) == right_response(before, time, inputs)
+    }
   }
 
   run
@@ -179,13 +200,13 @@ pub fn keeps_to_max_rate(first: Settings, inputs: [Input]) -> List<Response> {
   play(first, inputs)
 }
 
-// The pacer never drives the atrium above the base rate.
-pub fn keeps_to_base_rate(first: Settings, inputs: [Input]) -> List<Response> {
+// The pacer never drives the atrium faster than the working beat.
+pub fn keeps_to_working_beat(first: Settings, inputs: [Input]) -> List<Response> {
   claim if succeeds {
     result.size == inputs.size and every now in 0..result.size {
       every before in -1..now {
         if result[now].atrium == :paced and atrium_beat(result, before) {
-          now - before >= beat_ms(inputs[now].settings.base_rate)
+          now - before >= working_beat(inputs[now].settings)
         }
       }
     }
@@ -194,15 +215,15 @@ pub fn keeps_to_base_rate(first: Settings, inputs: [Input]) -> List<Response> {
   play(first, inputs)
 }
 
-// In DDI and VVI, the pacer never drives the ventricle above the base rate either.
-pub fn keeps_ventricle_to_base_rate(first: Settings, inputs: [Input]) -> List<Response> {
+// In DDI and VVI, the pacer never drives the ventricle faster than the working beat either.
+pub fn keeps_ventricle_to_working_beat(first: Settings, inputs: [Input]) -> List<Response> {
   claim if succeeds {
     result.size == inputs.size and every now in 0..result.size {
       every before in -1..now {
         if inputs[now].settings.mode is :ddi | :vvi
             and result[now].ventricle == :paced
             and ventricle_beat(result, before) {
-          now - before >= beat_ms(inputs[now].settings.base_rate)
+          now - before >= working_beat(inputs[now].settings)
         }
       }
     }
@@ -234,7 +255,7 @@ pub fn paces_atrium_once(first: Settings, inputs: [Input]) -> List<Response> {
 pub fn leaves_no_pause(edit pacer: Pacer, heard: [Heard]) -> List<Response> {
   spec settings = old pacer.settings
   spec longest_ms = settings.av_delay_ms
-    + max(beat_ms(settings.base_rate), settings.echo_ms + beat_ms(settings.max_rate))
+    + max(working_beat(settings), settings.echo_ms + beat_ms(settings.max_rate))
 
   claim result.size == heard.size and every now in 0..result.size {
     settings.mode == :aai
@@ -265,6 +286,44 @@ pub fn takes_last_change(pacer: Pacer, earlier: Settings, last: Settings) -> Boo
   twice.set(earlier)
   twice.set(last)
   once == twice
+}
+
+// The pedals can give any effort in the range at any time, and a higher one never makes a countdown
+// longer.
+pub fn takes_any_effort(edit pacer: Pacer, effort: Int) {
+  claim succeeds == (0 <= effort <= 100)
+  claim if effort >= old pacer.settings.effort {
+    is_no_longer(pacer.atrium_wait, old pacer.atrium_wait)
+      and is_no_longer(pacer.ventricle_wait, old pacer.ventricle_wait)
+  }
+
+  proof is_no_slower(
+    pacer.settings.base_rate + pacer.settings.effort,
+    pacer.settings.base_rate + effort,
+  )
+  prove pacer.working_ms == working_beat(pacer.settings)
+  pacer.set(Settings { ..pacer.settings, effort })
+  prove pacer.working_ms == working_beat(pacer.settings)
+  prove if effort >= old pacer.settings.effort { pacer.working_ms <= old pacer.working_ms }
+}
+
+proof fn is_no_slower(low: Int, high: Int) {
+  claim if 0 < low <= high { beat_ms(high) <= beat_ms(low) }
+}
+
+spec fn is_no_longer(after: Int?, before: Int?) -> Bool {
+  wait = before else return after is none
+  after is some(left) and left <= wait
+}
+
+// With no effort, every rule above goes by one beat at the base rate.
+pub fn rests_at_base_rate(settings: Settings) -> Pacer {
+  claim if succeeds {
+    result.working_ms == working_beat(settings)
+      and if settings.effort == 0 { working_beat(settings) == beat_ms(settings.base_rate) }
+  }
+
+  Pacer.new(settings)
 }
 
 // Says whether these are the ages of a run's beats, just before `now`.

@@ -135,6 +135,8 @@ spec fn are_valid(settings: Settings, slowest_ms: Int, fastest_ms: Int, working_
   slowest_ms == interval_ms(settings.base_rate)
     and fastest_ms == interval_ms(settings.max_rate)
     and 1 <= fastest_ms <= slowest_ms
+    and settings.base_rate < settings.max_rate
+    and (if settings.racing_rate is some(rate) { rate > settings.max_rate })
     and settings.av_delay_ms >= 1
     and settings.echo_ms >= 0
     and settings.av_delay_ms + settings.echo_ms < slowest_ms
