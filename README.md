@@ -7,7 +7,7 @@ A toy heart of light-up cells, as a Stet package. You draw cells that fire, pass
 ## See it
 
     stet build demo/main.stet -o tmp/demo
-    tmp/demo            # a 144-second tour, for a color terminal of 100 by 24
+    tmp/demo            # a 156-second tour, for a color terminal of 100 by 24
     tmp/demo --strips   # just the pulse strips
 
 ## Use it
@@ -83,12 +83,13 @@ A call with a spot that's off the grid, or with settings that contradict each ot
 
 | Setting | Default | Meaning |
 |-|-|-|
-| `base_rate` | 60 | A heart that doesn't beat by itself is paced at this rate. |
-| `max_rate` | 120 | A pulse is held back until one beat at this rate has passed since that lead's last beat. |
+| `base_rate` | 60 | A heart that doesn't beat by itself is paced at this rate, plus the effort. |
+| `max_rate` | 120 | A pulse is held back until one beat at this rate has passed since that lead's last beat, whatever the effort. |
 | `av_delay_ms` | 160 | After the atrium is sensed or paced, the ventricle has this long to follow before it's paced. |
 | `echo_ms` | 280 | For this long after the ventricle beats, a beat in the atrium is taken for an echo and isn't followed. |
 | `mode` | `:ddd` | Which leads are paced, and what they wait for: `:ddd`, `:ddi`, `:vvi` or `:aai`. |
 | `racing_rate` | none | An atrium that keeps beating faster than this is racing. It must be above `max_rate`, or it's refused as `racing_rate_too_low`. |
+| `effort` | 0 | Exercise adds this many beats a minute to the base rate. It must be from 0 to 100, or it's refused as `effort_out_of_range`. |
 
 ### Why two leads?
 
@@ -99,37 +100,47 @@ A heartbeat starts in the upper chambers, the atria, and a moment later the lowe
 | **AAI** | The pacer only starts beats at the top, and trusts the heart to pass them down. If the way is blocked, the ventricles get no help. |
 | **VVI** | The pacer only looks after the bottom. That keeps a blocked heart going, but its top and bottom beat out of step. |
 | **DDD** | The pacer looks after both, and keeps them in step. When the top speeds up, it has the bottom follow, up to the maximum rate. |
-| **DDI** | The pacer looks after both, but never hurries the bottom past the base rate, however fast the top goes. |
+| **DDI** | The pacer looks after both, but never hurries the bottom past the base rate plus any effort, however fast the top goes. |
 
-Following the top has a catch: if the atrium races, DDD chases it. Give the pacer a racing rate, and it notices after four quick beats, and eases the ventricles down to the base rate. Once the atrium has calmed, it follows again.
+Following the top has a catch: if the atrium races, DDD chases it. Give the pacer a racing rate, and it notices after four quick beats, and eases the ventricles down to the base rate plus any effort. Once the atrium has calmed, it follows again.
+
+### Why pedal?
+
+When you climb the stairs, your heart speeds up. A heart that relies on a pacer can't, unless the pacer notices that you're working. Here the bicycle tells it, as an *effort*: the harder you pedal, the more beats a minute it adds. A pacer that rests at 60 goes at 100 with an effort of 40, and is back at 60 when you stop.
+
+Pedaling only speeds up the pacer. A heart that's already beating faster by itself is left alone. And however hard you pedal, the pacer never goes above its maximum rate.
+
+The pedals send their effort as any knob does, with `start_pacer(leads, Settings { ..settings, effort })`. Every effort from 0 to 100 is accepted at any time, and a pacer's `settings` keep the base rate and the effort apart, each as it was set.
 
 ### When a pulse is due
 
+The waits go by the *working beat*, which is one beat at the base rate plus the effort. If the AV delay and the echo time don't add up to less than that, it's 1 ms longer than their sum instead. A pacer gives it as `working_ms`. It may be shorter than one beat at the maximum rate, but in every mode that rate still holds each pulse back.
+
 In DDD, the atrium's pulse is due at the latest of these:
-- one beat at the base rate after the atrium's last beat, sensed or paced, leaving out echoes;
-- one beat at the base rate, less the AV delay, after the ventricle's last beat;
+- one working beat after the atrium's last beat, sensed or paced, leaving out echoes;
+- one working beat, less the AV delay, after the ventricle's last beat;
 - one beat at the maximum rate after the atrium's last beat, counting echoes.
 
-Once the atrium has been sensed or paced, it gets no pulse until the ventricle has beaten. The ventricle's pulse always waits for the atrium. It's due the AV delay after the first atrial beat that follows the ventricle's last and isn't an echo, unless the maximum rate holds it back. So a single beat may be longer than one at the base rate.
+Once the atrium has been sensed or paced, it gets no pulse until the ventricle has beaten. The ventricle's pulse always waits for the atrium. It's due the AV delay after the first atrial beat that follows the ventricle's last and isn't an echo, unless the maximum rate holds it back. So a single beat may be longer than the working beat.
 
 The other modes differ like this:
-- DDI also holds the ventricle's pulse back until one beat at the base rate after its last beat.
-- VVI never paces the atrium. The ventricle's pulse is due one beat at the base rate after its last beat, whatever the atrium does.
-- AAI never paces the ventricle. The atrium's pulse is due one beat at the base rate after its last beat, counting echoes, whatever the ventricle does.
+- DDI also holds the ventricle's pulse back until one working beat after its last beat.
+- VVI never paces the atrium. The ventricle's pulse is due one working beat after its last beat, whatever the atrium does.
+- AAI never paces the ventricle. The atrium's pulse is due one working beat after its last beat, counting echoes, whatever the ventricle does.
 
-A pacer's `atrium_wait` and `ventricle_wait` say in how many milliseconds each lead's next pulse is due, if nothing more is heard. A lead that the mode never paces has `none`. Neither is ever 0, or more than one beat at the base rate plus the longer of the AV delay and one beat at the maximum rate, except that in DDI or a race the atrium's may be up to two beats at the base rate.
+A pacer's `atrium_wait` and `ventricle_wait` say in how many milliseconds each lead's next pulse is due, if nothing more is heard. A lead that the mode never paces has `none`. Neither is ever 0, or more than one working beat plus the longer of the AV delay and one beat at the maximum rate, except that in DDI or a race the atrium's may be up to two working beats, if that's longer.
 
 ### A racing atrium
 
 A beat in the atrium is *quick* if it comes sooner than one beat at the racing rate after the one before. Sensed beats, echoes and pulses, even lost ones, all count. With no racing rate, none is quick. In every mode, the fourth quick beat in a row begins a race, and the fourth in a row that isn't quick ends it. Each takes effect from the next millisecond, and a pacer's `is_racing()` says whether a race is on.
 
-A race moves pulses only in DDD. There the ventricle's pulse is also held back until this long after its last beat: one beat at the maximum rate, plus 100 ms for each of its beats after the millisecond in which the race began, up to one beat at the base rate.
+A race moves pulses only in DDD. There the ventricle's pulse is also held back until this long after its last beat: one beat at the maximum rate, plus 100 ms for each of its beats after the millisecond in which the race began, up to one working beat.
 
 ### Marks and changes
 
 The strip marks `AS` and `VS` for a beat sensed in the atrium or the ventricle, `AP` and `VP` for a pulse, `AE` for an echo, and `AP?` and `VP?` for a pulse whose cell couldn't fire. `race` and `calm` come right after the beat that begins or ends a race, and a Pacer that's outside a Heart gives them as its response's `turn`. The strip also marks each call of `touch`, `block` and `unblock`, and the pacer's `on`, `off` and `set`.
 
-Starting the pacer while it's running, with both leads where they are, only changes its settings, so a knob can send them as often as it likes. That's marked `set`, and doesn't count as a beat. From the next millisecond, every wait and the echo time go by the new settings, counted from the beats that have already happened. A pulse that's then overdue is sent in that millisecond, unless a beat calls it off. That goes for the mode and the racing rate too. A change keeps a race and the counts so far, and doesn't judge old beats again. For a Pacer that's outside a Heart, `set(settings)` does the same.
+Starting the pacer while it's running, with both leads where they are, only changes its settings, so a knob can send them as often as it likes. That's marked `set`, and doesn't count as a beat. From the next millisecond, every wait and the echo time go by the new settings, counted from the beats that have already happened. A pulse that's then overdue is sent in that millisecond, unless a beat calls it off. That goes for the mode, the racing rate and the effort too. A change keeps a race and the counts so far, and doesn't judge old beats again. For a Pacer that's outside a Heart, `set(settings)` does the same.
 
 Starting a pacer that's off, or moving a lead, begins afresh and is marked `on`. **That counts as a beat on both leads,** so a beat in the atrium within `echo_ms` is taken for an echo, and a pacer whose leads move more often than it beats never paces. It has no race and no quick beats, and no `calm` is marked for that or for stopping.
 
@@ -158,11 +169,13 @@ Of a Heart's cells, on a grid of any size (glowheart.stet, in the terms of src/t
 
 Of a pacer, from the time it's switched on, for anything that its leads may hear and however often its mode and other settings change (proved.stet and src/pacer.stet):
 - No pulse comes before it's due or after, by the rules above and the settings in force. Each is sent in just that millisecond, unless a beat calls it off.
-- No pulse follows a sensed or paced beat on the same lead faster than the maximum rate.
-- The atrium is never paced sooner than one beat at the base rate after its last beat that wasn't an echo, and except in AAI, at most once between two beats of the ventricle.
-- In DDI and VVI, the ventricle is never paced sooner than one beat at the base rate after its last beat.
+- No pulse follows a sensed or paced beat on the same lead faster than the maximum rate, whatever the effort.
+- The atrium is never paced sooner than one working beat after its last beat that wasn't an echo, and except in AAI, at most once between two beats of the ventricle.
+- In DDI and VVI, the ventricle is never paced sooner than one working beat after its last beat.
+- With an effort of 0, the working beat is one beat at the base rate.
+- Changing just the effort is refused exactly when it's outside 0 to 100, and raising it never makes either lead's countdown longer.
 - A race begins and ends with just the beats that the rules above say, and `is_racing()` is true from the one until the other.
-- While the settings stay the same and the mode isn't AAI, the ventricle never waits for a sensed beat or a pulse longer than the AV delay plus the longer of these: one beat at the base rate, or the echo time and one beat at the maximum rate.
+- While the settings stay the same and the mode isn't AAI, the ventricle never waits for a sensed beat or a pulse longer than the AV delay plus the longer of these: the working beat, or the echo time and one beat at the maximum rate.
 - It reports each beat that it hears, and sends no pulse on top of one. It calls a beat an echo exactly when that's in the atrium, within `echo_ms` after the ventricle's.
 - Sending the same settings again leaves the pacer just as it was, and so do settings that it refuses.
 - `atrium_wait` and `ventricle_wait` say when each pulse comes if nothing more is heard, and keep to the limits above. Each is `none` just when the mode never paces its lead.
@@ -180,7 +193,8 @@ Of the clock: `advance(ms)` moves it on by `ms`, and returns a level for each of
 - The pacer's proofs are about one pacer, so they don't limit a pause that spans a moved lead or a time when it's off. The maximum rate is tested while pacers are swapped.
 - When a node is due, the marks for what the caller does, the lamps' brightness and each chamber's count of busy cells are compared with plain models.
 - Where a plot puts its labels is tested on generated marks. Chamber movements, the strip's line, scrolling, the rest of the plot and the sample heart have example tests.
-- With no sinus node, the sample heart is tested at generated base rates: it's paced at that rate whatever the AV delay, and on the other default settings it recovers from a touch on either lead.
+- With no sinus node, the sample heart is tested at generated base rates: it's paced at that rate whatever the AV delay, and on the other default settings it recovers from a touch on either lead. That recovery is also tested at generated efforts, on the default base rate.
+- Which reason a refusal gives has example tests.
 - That the tour's scenes match their captions, and that its bars and labels fit the screen, is tested.
 - test/wall.stet checks that a million calls, or a plot of two million marks, take seconds and not minutes.
 
