@@ -161,37 +161,39 @@ The proofs cover calls that return, and say nothing of one that panics.
 
 Of a Heart's cells, on a grid of any size (glowheart.stet, in the terms of src/terms.stet and src/state.stet):
 - A resting cell can't fire until its countdown ends. No call on a Heart changes a running countdown, except that it loses 1 each millisecond. A cell that fires goes on to its full rest, which is the new cell's if it's redrawn before that begins.
-- A pulse never crosses a block or a gap. If a quiet region has only blocks and gaps around it, and no touch, node or lead inside, it's still quiet after an `advance` of any length.
-- In each millisecond, a cell fires exactly when it's drawn, open and ready, and is reached by a touch, a node that's due, the pacer, or a drawn and open cell beside it that has just finished firing.
+- A pulse never crosses a block or a gap. If nothing in a region is firing, and it has only blocks and gaps around it and no touch, node or lead inside, it stays quiet through an `advance` of any length.
+- In each millisecond, a cell fires exactly when it's drawn, open and ready, and something reaches it. That can be a touch, a node that's due, the pacer, or a drawn and open cell beside it that has just finished firing.
 - Drawing, erasing, blocking and unblocking change just the spots that they're given, and fail only for a spot that's off the grid. No other call but `advance` changes a cell, and `phase` reports each cell truly.
-- `set_node` and `remove_node` add or drop the node on just their spot. No other call but `touch` and `advance` changes the nodes or the touches that are waiting.
+- `set_node` and `remove_node` add or drop the node on just their spot, and `touch` adds just its own touch. Apart from those, only `advance` changes the nodes or the touches that are waiting.
 - A call that fails has changed nothing.
 
-Of a pacer, from the time it's switched on, for anything that its leads may hear and however often its mode and other settings change (proved.stet and src/pacer.stet):
+Of a pacer, from the time it's switched on, for anything that its leads may hear and however often its mode and other settings change (proved.stet and src/pacer.stet). A lost pulse counts as a beat here, so these rules don't promise that a chamber moves:
 - No pulse comes before it's due or after, by the rules above and the settings in force. Each is sent in just that millisecond, unless a beat calls it off.
 - No pulse follows a sensed or paced beat on the same lead faster than the maximum rate, whatever the effort.
-- The atrium is never paced sooner than one working beat after its last beat that wasn't an echo, and except in AAI, at most once between two beats of the ventricle.
+- The atrium is never paced sooner than one working beat after its last beat that wasn't an echo.
+- Except in AAI, the atrium is paced at most once between two beats of the ventricle.
 - In DDI and VVI, the ventricle is never paced sooner than one working beat after its last beat.
 - With an effort of 0, the working beat is one beat at the base rate.
 - Changing just the effort is refused exactly when it's outside 0 to 100, and raising it never makes either lead's countdown longer.
 - A race begins and ends with just the beats that the rules above say, and `is_racing()` is true from the one until the other.
-- While the settings stay the same and the mode isn't AAI, the ventricle never waits for a sensed beat or a pulse longer than the AV delay plus the longer of these: the working beat, or the echo time and one beat at the maximum rate.
-- It reports each beat that it hears, and sends no pulse on top of one. It calls a beat an echo exactly when that's in the atrium, within `echo_ms` after the ventricle's.
+- Except in AAI, the ventricle is sensed or paced within the AV delay plus the longer of these: the working beat, or the echo time and one beat at the maximum rate. That limit is proved only from the last change of settings, so it doesn't cover a pause during which the effort keeps changing.
+- It reports each beat that it hears, and never paces a lead in a millisecond when it hears a beat there. It calls a beat an echo exactly when that's in the atrium, within `echo_ms` after the ventricle's.
 - Sending the same settings again leaves the pacer just as it was, and so do settings that it refuses.
 - `atrium_wait` and `ventricle_wait` say when each pulse comes if nothing more is heard, and keep to the limits above. Each is `none` just when the mode never paces its lead.
 
 Of the pacer in a Heart (glowheart.stet):
-- In each millisecond it takes one step, hears just the cells under its leads that fired without it, and sends its pulses to those two cells alone.
-- That millisecond's marks say just what it sensed and sent, and whether a race began or ended. A pulse is marked `AP?` or `VP?` exactly when its cell couldn't fire.
+- In each millisecond, it takes one step. It hears a lead's cell just when that fires, unless its own pulse fired it, and it sends pulses to those two cells alone.
+- In each millisecond, the marks say just what it sensed and sent, and whether a race began or ended. A pulse is marked `AP?` or `VP?` exactly when its cell couldn't fire.
 - `start_pacer` accepts all valid leads and settings, and on a running pacer's own leads it only changes the settings. Otherwise it puts a new pacer in place of any other. Only that call, `stop_pacer` and `advance` change the pacer.
 
 Of the clock: `advance(ms)` moves it on by `ms`, and returns a level for each of them.
 
 ## What's only tested
 
-- The rules above that begin "in each millisecond" are proved of one tick. That `advance` strings ticks together and does nothing else is tested, against a plain model of a whole Heart. So is that the show is the same however its time is cut into calls.
+- The rules above that begin "in each millisecond" are proved of one tick of the clock. That `advance` runs those ticks and does nothing else is tested, against a plain model of a whole Heart. The pacer's rules, the maximum rate among them, rely on that when it's in a Heart.
+- That the show is the same however its time is cut into calls is tested, and so is that `pacer()` returns the running pacer.
 - The pacer's proofs are about one pacer, so they don't limit a pause that spans a moved lead or a time when it's off. The maximum rate is tested while pacers are swapped.
-- When a node is due, the marks for what the caller does, the lamps' brightness and each chamber's count of busy cells are compared with plain models.
+- The proofs about cells leave out which chamber a cell belongs to, and the rate at which a node fires. When a node is due, the marks for what the caller does, the lamps' brightness and each chamber's count of busy cells are compared with plain models.
 - Where a plot puts its labels is tested on generated marks. Chamber movements, the strip's line, scrolling, the rest of the plot and the sample heart have example tests.
 - With no sinus node, the sample heart is tested at generated base rates: it's paced at that rate whatever the AV delay, and on the other default settings it recovers from a touch on either lead. That recovery is also tested at generated efforts, on the default base rate.
 - Which reason a refusal gives has example tests.
