@@ -416,3 +416,22 @@ test "the atrium's wait after the ventricle goes by the working beat, even above
   heart.touch(sample.leads.ventricle)
   expect story(edit heart, 1000) == "touch 400, VS 400, AP 681, VP 900"
 }
+
+test "hard pedaling keeps the chambers in step after a touch, on a low maximum rate" {
+  var heart = still_heart(Settings { max_rate: 80, effort: 100 })
+  expect story(edit heart, 1200) == "block 1, on 1, AP 750, VP 910"
+  heart.touch(sample.leads.ventricle)
+  expect story(edit heart, 3000) == "touch 1201, VS 1201, AP 1791, VP 1951, AP 2541, VP 2701"
+  expect heart.pacer()?.working_ms == 750 and heart.pacer()?.settings.effort == 100
+
+  _ = heart.advance(600_000)
+  expect story(edit heart, 603_750) == "AP 603291, VP 603451"
+}
+
+test "hard pedaling keeps the chambers in step after a touch, on the usual maximum rate" {
+  var heart = still_heart(Settings { effort: 100 })
+  _ = heart.advance(1450)
+  heart.touch(sample.leads.ventricle)
+  expect story(edit heart, 2500) == "touch 1451, VS 1451, AP 1791, VP 1951, AP 2291, VP 2451"
+  expect heart.pacer()?.working_ms == 500
+}
