@@ -250,6 +250,55 @@ pub fn paces_atrium_once(first: Settings, inputs: [Input]) -> List<Response> {
   play(first, inputs)
 }
 
+// If both leads are paced in one heartbeat, with no change of settings in between, the two pulses
+// are exactly the AV delay apart.
+pub fn keeps_chambers_in_step(first: Settings, inputs: [Input]) -> List<Response> {
+  claim if succeeds {
+    result.size == inputs.size and every now in 0..result.size {
+      every before in 0..now + 1 {
+        if are_paced_together(result, inputs, before, now) {
+          now - before == inputs[now].settings.av_delay_ms
+        }
+      }
+    }
+  }
+
+  run = play(first, inputs)
+  prove every now in 0..run.size {
+    every before in 0..now + 1 {
+      if are_paced_together(run, inputs, before, now) {
+        now - before == inputs[now].settings.av_delay_ms
+      }
+    }
+  } by {
+    follows_on_time(run, inputs, before, now)
+  }
+
+  run
+}
+
+proof fn follows_on_time(run: [Response], inputs: [Input], before: Int, now: Int) {
+  require 0 <= before <= now < run.size and run.size == inputs.size
+  require every time in 0..run.size { run[time] == right_response(run, time, inputs) }
+  require inputs[now].settings.av_delay_ms >= 1 and are_paced_together(run, inputs, before, now)
+  claim now - before == inputs[now].settings.av_delay_ms
+
+  // No hold is longer than the working beat, and that has passed once the AV delay has.
+  spec settings = inputs[now].settings
+  prove ventricle_has_waited(run, before + settings.av_delay_ms, working_beat(settings))
+}
+
+// The atrium was paced at `before`, the ventricle's next beat is a pulse at `now`, and the settings
+// stayed the same.
+spec fn are_paced_together(run: [Response], inputs: [Input], before: Int, now: Int) -> Bool {
+  require 0 <= before <= now < min(run.size, inputs.size)
+
+  run[before].atrium == :paced
+    and run[now].ventricle == :paced
+    and is_unanswered(run, before, now)
+    and every time in before..now { inputs[time].settings == inputs[now].settings }
+}
+
 // From any state, and so after any changes, the ventricle never waits too long while the settings
 // stay the same, except in AAI.
 pub fn leaves_no_pause(edit pacer: Pacer, heard: [Heard]) -> List<Response> {
