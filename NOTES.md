@@ -1,7 +1,7 @@
 # Notes
 
 ## Open questions
-- Should pedaling ever take the pacer past its maximum rate? The working beat can be shorter than one beat at that rate, as it is with an effort above 60 on the default settings. Going by it alone would break SPEC.md and rule 4 in VVI, AAI, DDI and a race. So for now the effort is accepted, and each pulse is still held back to the maximum rate. Every other wait goes by the working beat as it is.
+None.
 
 ## Rules that must always hold
 1. A resting cell never fires until its countdown ends, whatever is drawn, blocked or paced meanwhile.
@@ -17,6 +17,7 @@
 11. With an effort of 0, the working beat is one beat at the base rate, so effort changes nothing in the show.
 12. At any moment, raising the effort never makes either lead's countdown longer.
 13. No effort from 0 to 100 is ever refused, or changes whether the other settings are.
+14. When the pacer paces the atrium and then the ventricle in one heartbeat, with no change of settings in between, the two pulses are exactly the AV delay apart, whatever the effort.
 
 ## Other rules
 - If the effort is out of range and another setting is wrong too, the refusal gives the other's reason.

@@ -89,7 +89,7 @@ A call with a spot that's off the grid, or with settings that contradict each ot
 | `echo_ms` | 280 | For this long after the ventricle beats, a beat in the atrium is taken for an echo and isn't followed. |
 | `mode` | `:ddd` | Which leads are paced, and what they wait for: `:ddd`, `:ddi`, `:vvi` or `:aai`. |
 | `racing_rate` | none | An atrium that keeps beating faster than this is racing. It must be above `max_rate`, or it's refused as `racing_rate_too_low`. |
-| `effort` | 0 | Exercise adds this many beats a minute to the base rate. It must be from 0 to 100, or it's refused as `effort_out_of_range`. |
+| `effort` | 0 | Exercise adds this many beats a minute to the base rate, up to the maximum rate. It must be from 0 to 100, or it's refused as `effort_out_of_range`. |
 
 ### Why two leads?
 
@@ -114,7 +114,7 @@ The pedals send their effort as any knob does, with `start_pacer(leads, Settings
 
 ### When a pulse is due
 
-The waits go by the *working beat*, which is one beat at the base rate plus the effort. If the AV delay and the echo time don't add up to less than that, it's 1 ms longer than their sum instead. A pacer gives it as `working_ms`. It may be shorter than one beat at the maximum rate, but in every mode that rate still holds each pulse back.
+The waits go by the *working beat*, which is one beat at the base rate plus the effort, or one at the maximum rate if that's longer. If the AV delay and the echo time don't add up to less than that, it's 1 ms longer than their sum instead. A pacer gives it as `working_ms`.
 
 In DDD, the atrium's pulse is due at the latest of these:
 - one working beat after the atrium's last beat, sensed or paced, leaving out echoes;
@@ -128,7 +128,7 @@ The other modes differ like this:
 - VVI never paces the atrium. The ventricle's pulse is due one working beat after its last beat, whatever the atrium does.
 - AAI never paces the ventricle. The atrium's pulse is due one working beat after its last beat, counting echoes, whatever the ventricle does.
 
-A pacer's `atrium_wait` and `ventricle_wait` say in how many milliseconds each lead's next pulse is due, if nothing more is heard. A lead that the mode never paces has `none`. Neither is ever 0, or more than one working beat plus the longer of the AV delay and one beat at the maximum rate, except that in DDI or a race the atrium's may be up to two working beats, if that's longer.
+A pacer's `atrium_wait` and `ventricle_wait` say in how many milliseconds each lead's next pulse is due, if nothing more is heard. A lead that the mode never paces has `none`. Neither is ever 0, or more than one working beat plus the longer of the AV delay and one beat at the maximum rate, except that in DDI or a race the atrium's may be up to two working beats.
 
 ### A racing atrium
 
@@ -172,8 +172,9 @@ Of a pacer, from the time it's switched on, for anything that its leads may hear
 - No pulse follows a sensed or paced beat on the same lead faster than the maximum rate, whatever the effort.
 - The atrium is never paced sooner than one working beat after its last beat that wasn't an echo.
 - Except in AAI, the atrium is paced at most once between two beats of the ventricle.
+- If the atrium and then the ventricle are paced in one heartbeat, with no change of settings in between, the two pulses are exactly the AV delay apart, whatever the effort.
 - In DDI and VVI, the ventricle is never paced sooner than one working beat after its last beat.
-- With an effort of 0, the working beat is one beat at the base rate.
+- The working beat is never shorter than one beat at the maximum rate, and with an effort of 0 it's one beat at the base rate.
 - Changing just the effort is refused exactly when it's outside 0 to 100, and raising it never makes either lead's countdown longer.
 - A race begins and ends with just the beats that the rules above say, and `is_racing()` is true from the one until the other.
 - Except in AAI, the ventricle is sensed or paced within the AV delay plus the longer of these: the working beat, or the echo time and one beat at the maximum rate. That limit is proved only from the last change of settings, so it doesn't cover a pause during which the effort keeps changing.

@@ -30,11 +30,12 @@ spec fn beat_ms(rate: Int) -> Int {
   if rate > 0 { (60_000 + rate - 1) / rate } else { 0 }
 }
 
-// One beat at the base rate plus the effort, unless the AV delay and the echo time don't fit in it.
+// One beat at the base rate plus the effort, unless that's shorter than one at the maximum rate, or
+// the AV delay and the echo time don't fit in it.
 spec fn working_beat(settings: Settings) -> Int {
   opaque
 
-  ms = beat_ms(settings.base_rate + settings.effort)
+  ms = max(beat_ms(settings.base_rate + settings.effort), beat_ms(settings.max_rate))
   sum_ms = settings.av_delay_ms + settings.echo_ms
   if sum_ms < ms { ms } else { sum_ms + 1 }
 }

@@ -94,7 +94,7 @@ pub type Pacer {
   // One beat at the base rate, and one at the maximum rate.
   pub readonly slowest_ms: Int,
   pub readonly fastest_ms: Int,
-  // The working beat, which the waits go by. Effort can make it shorter than `fastest_ms`.
+  // The working beat, which the waits go by. It's never shorter than `fastest_ms`.
   pub readonly working_ms: Int,
   // In how many milliseconds each lead's next pulse is due, if nothing more is heard. It's none for
   // a lead that the mode never paces.
@@ -108,7 +108,7 @@ pub type Pacer {
   rhythm: Rhythm,
 }
   claim are_valid(@settings, @slowest_ms, @fastest_ms, @working_ms)
-  claim @working_ms <= @slowest_ms and if @settings.effort == 0 { @working_ms == @slowest_ms }
+  claim if @settings.effort == 0 { @working_ms == @slowest_ms }
   // The countdowns depend on nothing but the settings and the beats.
   claim @atrium_hold == max(@fastest_ms - @ages.atrium_or_echo, 0)
   claim @ventricle_hold == max(@fastest_ms - @ages.ventricle, 0)
@@ -121,20 +121,16 @@ pub type Pacer {
     max(1, @atrium_hold) <= wait
       and wait
         <= @working_ms
-          + if @settings.mode == :ddi or @rhythm.is_racing {
-            max(@working_ms, @fastest_ms)
-          } else {
-            @fastest_ms
-          }
+          + if @settings.mode == :ddi or @rhythm.is_racing { @working_ms } else { @fastest_ms }
   }
   claim if @ventricle_wait is some(wait) {
-    max(1, @ventricle_hold) <= wait <= max(@working_ms, @fastest_ms) + @settings.av_delay_ms
+    max(1, @ventricle_hold) <= wait <= @working_ms + @settings.av_delay_ms
   }
 
 spec fn are_valid(settings: Settings, slowest_ms: Int, fastest_ms: Int, working_ms: Int) -> Bool {
   slowest_ms == interval_ms(settings.base_rate)
     and fastest_ms == interval_ms(settings.max_rate)
-    and 1 <= fastest_ms <= slowest_ms
+    and 1 <= fastest_ms <= working_ms <= slowest_ms
     and settings.base_rate < settings.max_rate
     and (if settings.racing_rate is some(rate) { rate > settings.max_rate })
     and settings.av_delay_ms >= 1
@@ -172,10 +168,12 @@ pub fn Pacer.new(settings: Settings) -> Pacer fails BadSettings {
   timed(settings, slowest_ms, fastest_ms, working_beat_ms(settings), Ages {}, Rhythm {})
 }
 
-// One beat at the base rate plus the effort, but long enough for the AV delay and the echo time.
+// One beat at the base rate plus the effort, but no shorter than one at the maximum rate, and long
+// enough for the AV delay and the echo time.
 fn working_beat_ms(settings: Settings) -> Int {
   rate = settings.base_rate + settings.effort  // This may be too high for a Rate.
-  max(minute_ms.ceil_div(rate), settings.av_delay_ms + settings.echo_ms + 1)
+  shortest_ms = max(interval_ms(settings.max_rate), settings.av_delay_ms + settings.echo_ms + 1)
+  max(minute_ms.ceil_div(rate), shortest_ms)
 }
 
 // Changes the settings from the next millisecond. The waits still count from the same beats, and
@@ -231,16 +229,13 @@ fn Ages.waits(
   fastest_ms: Int,
   rhythm: Rhythm,
 ) -> (Int?, Int?) {
-  // However hard the effort, no lead is paced faster than the maximum rate.
-  beat_ms = max(working_ms, fastest_ms)
-
   // The ventricle's pulse is held back until this long after its last beat.
   hold_ms = match settings.mode {
-    :ddd if rhythm.is_racing => fastest_ms + min(rhythm.eased_ms, beat_ms - fastest_ms)
+    :ddd if rhythm.is_racing => fastest_ms + min(rhythm.eased_ms, working_ms - fastest_ms)
     :ddd => fastest_ms
-    :ddi => beat_ms
-    :vvi => return (none, max(beat_ms - @ventricle, 1))
-    :aai => return (max(beat_ms - @atrium_or_echo, 1), none)
+    :ddi => working_ms
+    :vvi => return (none, max(working_ms - @ventricle, 1))
+    :aai => return (max(working_ms - @atrium_or_echo, 1), none)
   }
 
   av_delay_ms = settings.av_delay_ms

@@ -93,7 +93,7 @@ fn PlainPacer.is_a_beat_since(self, beats: [Beat]) -> Bool {
 }
 
 fn PlainPacer.working_beat_ms(self) -> Int {
-  ms = beat_ms(@settings.base_rate + @settings.effort)
+  ms = max(beat_ms(@settings.base_rate + @settings.effort), beat_ms(@settings.max_rate))
   sum_ms = @settings.av_delay_ms + @settings.echo_ms
   if sum_ms < ms { ms } else { sum_ms + 1 }
 }

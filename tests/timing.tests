@@ -410,11 +410,11 @@ test "no effort has a fluttering atrium followed past the maximum rate, in DDI o
   expect outline(edit heart, 2500) == "VP 500, race 812, VP 1000, VP 1500, VP 2000, VP 2500"
 }
 
-test "the atrium's wait after the ventricle goes by the working beat, even above the maximum rate" {
+test "the atrium's wait after the ventricle goes by the working beat, up to the maximum rate" {
   var heart = still_heart(Settings { effort: 100 })
   _ = heart.advance(399)
   heart.touch(sample.leads.ventricle)
-  expect story(edit heart, 1000) == "touch 400, VS 400, AP 681, VP 900"
+  expect story(edit heart, 1000) == "touch 400, VS 400, AP 740, VP 900"
 }
 
 test "hard pedaling keeps the chambers in step after a touch, on a low maximum rate" {
