@@ -46,6 +46,11 @@ test "a touch on every cell of a wall can be plotted" {
 // Few moments and few columns, so that labels collide, in any order of time.
 type Crowd = List<(u8, Note)> where it.size <= 40
 
+// The column where a mark's label belongs, in a strip of 16 ms.
+fn place_of(mark: Mark, columns: Int) -> Int {
+  ((mark.at_ms - 1) * columns / 16).clamp(0, max(columns - mark.note.label.size, 0))
+}
+
 test "each label is drawn whole, under its moment, in the first row with room" (crowd: Crowd) {
   columns = each(1, 4, 9, 32)
   marks = crowd.map(((at, note)) => Mark { at_ms: 1 + Int(at) % 16, note })
@@ -56,11 +61,42 @@ test "each label is drawn whole, under its moment, in the first row with room" (
     strip = Strip { first_ms: 1, levels: List.filled(16, 0), marks: marks[..count] }
     rows = label_rows(strip, :caller, columns)
 
-    column = ((mark.at_ms - 1) * columns / 16).clamp(0, max(columns - mark.note.label.size, 0))
+    column = place_of(mark, columns)
     row = before.find_where(text => text.size < column) else before.size
     var expected = copy before
     expected.grow_to(row + 1, "")
     expected[row] = expected[row].pad_end(column) + mark.note.label
     expect rows == expected
+  }
+}
+
+// Reads back the columns at which a label starts, in whichever row.
+fn starts_of(rows: [Text], label: Str) -> List<Int> {
+  var starts = List<Int>()
+  for row in rows {
+    var column = 0
+    for word in row.split(' ') {
+      if word == label { starts.push(column) }
+      column += word.size + 1
+    }
+  }
+
+  starts.sorted()
+}
+
+test "a plot hides nothing, and no `set` or `touch` crowds one of the same word" (crowd: Crowd) {
+  columns = each(1, 4, 9, 16, 32)
+  marks = crowd.map(((at, note)) => Mark { at_ms: 1 + Int(at) % 16, note })
+  rows = plot(Strip { first_ms: 1, levels: List.filled(16, 0), marks }, columns, 1)[1..]
+  for note in Note.all {
+    starts = starts_of(rows, note.label)
+    places = marks.filter(mark => mark.note == note).map(mark => place_of(mark, columns))
+    if note.label is "set" | "touch" {
+      expect starts.all(start => places.has(start))
+      expect places.all(place => starts.any(start => (start - place).abs() <= note.label.size))
+      for i in 1..starts.size { expect starts[i] - starts[i - 1] > note.label.size }
+    } else {
+      expect starts == places.sorted()
+    }
   }
 }
