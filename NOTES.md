@@ -18,6 +18,7 @@ None.
 12. At any moment, raising the effort never makes either lead's countdown longer.
 13. No effort from 0 to 100 is ever refused, or changes whether the other settings are.
 14. When the pacer paces the atrium and then the ventricle in one heartbeat, with no change of settings in between, the two pulses are exactly the AV delay apart, whatever the effort.
+15. A plot hides nothing: each mark in the strip's time has its label, or is a `set` or `touch` with the same word over its place or right beside it.
 
 ## Other rules
 - If the effort is out of range and another setting is wrong too, the refusal gives the other's reason.
@@ -34,4 +35,4 @@ None.
 - Blocks and nodes belong to spots, so they stay when a cell is erased or redrawn. So does a running countdown. A cell that's redrawn while it fires takes the new cell's rest.
 - A cell that's blocked or erased while it fires doesn't pass its pulse on, unless it's back in time. A blocked cell still squeezes its chamber until its countdown ends.
 - A new node waits one whole beat before it first fires. Changing a node's rate leaves the running wait alone, unless that's longer than a whole new beat, which it's then cut to. A node whose cell can't fire loses that beat.
-- What the caller does is marked on the strip at the next millisecond. A touch, a block or an unblock is marked even if it changes nothing, and each gets its own label in a plot.
+- What the caller does is marked on the strip at the next millisecond. A touch, a block or an unblock is marked even if it changes nothing.

@@ -140,6 +140,8 @@ A race moves pulses only in DDD. There the ventricle's pulse is also held back u
 
 The strip marks `AS` and `VS` for a beat sensed in the atrium or the ventricle, `AP` and `VP` for a pulse, `AE` for an echo, and `AP?` and `VP?` for a pulse whose cell couldn't fire. `race` and `calm` come right after the beat that begins or ends a race, and a Pacer that's outside a Heart gives them as its response's `turn`. The strip also marks each call of `touch`, `block` and `unblock`, and the pacer's `on`, `off` and `set`.
 
+Pedals or a dragged finger can make hundreds of marks a second. So `plot`, which takes the marks in order, leaves out a `set` or `touch` label that would overlap one of the same word that's already shown in any row, or have no space between them. No other label is ever left out, and the strip itself keeps every mark.
+
 Starting the pacer while it's running, with both leads where they are, only changes its settings, so a knob can send them as often as it likes. That's marked `set`, and doesn't count as a beat. From the next millisecond, every wait and the echo time go by the new settings, counted from the beats that have already happened. A pulse that's then overdue is sent in that millisecond, unless a beat calls it off. That goes for the mode, the racing rate and the effort too. A change keeps a race and the counts so far, and doesn't judge old beats again. For a Pacer that's outside a Heart, `set(settings)` does the same.
 
 Starting a pacer that's off, or moving a lead, begins afresh and is marked `on`. **That counts as a beat on both leads,** so a beat in the atrium within `echo_ms` is taken for an echo, and a pacer whose leads move more often than it beats never paces. It has no race and no quick beats, and no `calm` is marked for that or for stopping.
@@ -195,7 +197,7 @@ Of the clock: `advance(ms)` moves it on by `ms`, and returns a level for each of
 - That the show is the same however its time is cut into calls is tested, and so is that `pacer()` returns the running pacer.
 - The pacer's proofs are about one pacer, so they don't limit a pause that spans a moved lead or a time when it's off. The maximum rate is tested while pacers are swapped.
 - The proofs about cells leave out which chamber a cell belongs to, and the rate at which a node fires. When a node is due, the marks for what the caller does, the lamps' brightness and each chamber's count of busy cells are compared with plain models.
-- Where a plot puts its labels is tested on generated marks. Chamber movements, the strip's line, scrolling, the rest of the plot and the sample heart have example tests.
+- Where a plot puts its labels, and which it leaves out, is tested on generated marks. Chamber movements, the strip's line, scrolling, the rest of the plot and the sample heart have example tests.
 - With no sinus node, the sample heart is tested at generated base rates: it's paced at that rate whatever the AV delay, and on the other default settings it recovers from a touch on either lead. That recovery is also tested at generated efforts, on the default base rate.
 - Which reason a refusal gives has example tests.
 - That the tour's scenes match their captions, and that its bars and labels fit the screen, is tested.

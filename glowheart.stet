@@ -283,7 +283,8 @@ pub fn Heart.advance(edit self, ms: Size) -> Strip {
 }
 
 // Draws a strip as text: `rows` rows for its line, and then as many as its labels need. A label
-// starts under the moment that it marks, unless that would take it past the right edge.
+// starts under the moment that it marks, unless that would take it past the right edge. A `set` or
+// `touch` is left out if it would overlap, or run into, one of the same word that's already shown.
 pub fn plot(strip: Strip, columns: Extent = 78, rows: Extent = 8) -> List<Text> {
   plots.plot(strip, columns, rows)
 }

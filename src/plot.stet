@@ -1,5 +1,5 @@
 // Draws a strip as text. The line is made of Braille characters, which have 2 by 4 dots each.
-import ./strip { Source, Strip }
+import ./strip { Note, Source, Strip }
 
 // The scale always covers these levels, so that strips can be compared, and grows to fit others.
 const usual_lowest = -400
@@ -49,6 +49,9 @@ fn label_rows(strip: Strip, source: Source, columns: Extent) -> List<Text> {
 
   // For each column, the first row that may have room there. Rows only grow, so it never goes back.
   var first_open = List.filled(columns, 0)
+
+  // For `touch` and `set`, whether the word is shown starting at each column, in whichever row.
+  var shown = Map<Note, List<Bool>>()
   for mark in strip.marks {
     if mark.note.source != source { continue }
     offset = mark.at_ms - strip.first_ms
@@ -56,6 +59,16 @@ fn label_rows(strip: Strip, source: Source, columns: Extent) -> List<Text> {
 
     label = mark.note.label
     column = max(min(offset * columns / strip.levels.size, columns - label.size), 0)
+
+    // A finger or the pedals can send hundreds of these a second, so a label stands for all those
+    // that would overlap it or run into it.
+    if mark.note is :touched | :pacer_set {
+      edit starts = shown.get_or_insert_by(mark.note, () => List.filled(columns, false))
+      near = starts[max(column - label.size, 0)..min(column + label.size + 1, columns)]
+      if near.has(true) { continue }
+      starts[column] = true
+    }
+
     edit row = first_open[column]
     while row < rows.size and rows[row].size >= column { row += 1 }
     if row == rows.size { rows.push("") }

@@ -36,11 +36,12 @@ test "any levels fit the plot" (levels: List<i32>, columns: u8, rows: u8) {
 }
 
 // If a label's time grows with the number of rows, this runs out of time.
-test "a touch on every cell of a wall can be plotted" {
-  marks = List.filled(512 * 512, Mark { at_ms: 401, note: :touched })
+test "a block or a touch on every cell of a wall can be plotted" {
+  (note, labels) = each((Note.blocked, 512 * 512), (:touched, 1))
+  marks = List.filled(512 * 512, Mark { at_ms: 401, note })
   rows = plot(Strip { first_ms: 1, levels: spike_at(0, 0), marks }, 10, 1)
-  expect rows.size == 1 + marks.size
-  expect rows[1..].all(row => row == "     touch")
+  expect rows.size == 1 + labels
+  expect rows[1..].all(row => row == "     {note.label}")
 }
 
 // Few moments and few columns, so that labels collide, in any order of time.
@@ -51,7 +52,7 @@ fn place_of(mark: Mark, columns: Int) -> Int {
   ((mark.at_ms - 1) * columns / 16).clamp(0, max(columns - mark.note.label.size, 0))
 }
 
-test "each label is drawn whole, under its moment, in the first row with room" (crowd: Crowd) {
+test "a label is drawn whole, under its moment, in the first row with room" (crowd: Crowd) {
   columns = each(1, 4, 9, 32)
   marks = crowd.map(((at, note)) => Mark { at_ms: 1 + Int(at) % 16, note })
   var rows = List<Text>()
@@ -62,10 +63,18 @@ test "each label is drawn whole, under its moment, in the first row with room" (
     rows = label_rows(strip, :caller, columns)
 
     column = place_of(mark, columns)
+    label = mark.note.label
+    is_left_out = label is "set" | "touch"
+      and starts_of(before, label).any(start => (start - column).abs() <= label.size)
+    if is_left_out {
+      expect rows == before
+      continue
+    }
+
     row = before.find_where(text => text.size < column) else before.size
     var expected = copy before
     expected.grow_to(row + 1, "")
-    expected[row] = expected[row].pad_end(column) + mark.note.label
+    expected[row] = expected[row].pad_end(column) + label
     expect rows == expected
   }
 }
