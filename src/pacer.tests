@@ -124,6 +124,17 @@ test "the pacer's own pulses end a race, so in VVI a silent atrium doesn't" {
   expect turns(Settings { ..watchful, mode: :vvi }, [1, 2, 3, 4], 9000) == "race 4"
 }
 
+test "a silence ends a race in DDD and DDI too, while the ventricle calls off the atrium's pulses" {
+  ventricle = List.filled_by(10, i => 500 * i + 4)
+  expect story(Settings { ..watchful, mode: each(:ddd, :ddi) }, [1, 2, 3, 4], ventricle, 4004)
+    .ends_with("V sensed 3504, calm 4004, V sensed 4004")
+}
+
+test "after a silence has ended a race, it takes four more quick beats to begin one" {
+  atrium = [1, 2, 3, 4, 304, 604, 5000, 5001, 5002, 5003, 5004]
+  expect turns(Settings { ..watchful, mode: :vvi }, atrium, 5100) == "race 4, calm 4604, race 5004"
+}
+
 test "the countdowns say when each pulse comes, if nothing more is heard" (seed: u32) {
   var rng = random.new(seed), pacer = Pacer.new(any_settings(edit rng, 1500))
   atrium_gap = each(4, 20)  // The shorter one keeps starting races.

@@ -435,3 +435,50 @@ test "hard pedaling keeps the chambers in step after a touch, on the usual maxim
   expect story(edit heart, 2500) == "touch 1451, VS 1451, AP 1791, VP 1951, AP 2291, VP 2451"
   expect heart.pacer()?.working_ms == 500
 }
+
+// A race is on in VVI, and the sinus node has just been removed. The atrium's last beat is at 3012.
+fn silenced_heart() -> Heart {
+  var heart = fluttering_heart(watchful_vvi)
+  expect outline(edit heart, 3000) == "race 812, VP 1000, VP 2000, VP 3000"
+  heart.remove_node(sample.sinus_node)
+  heart
+}
+
+const watchful_vvi = Settings { ..watchful, mode: :vvi }
+
+test "a race ends once the atrium has been silent for four beats at the base rate" {
+  var heart = silenced_heart()
+  expect story(edit heart, 7011) == "AE 3012, VP 4000, VP 5000, VP 6000, VP 7000"
+  expect is_racing(heart)
+  expect story(edit heart, 7012) == "calm 7012"
+  expect not is_racing(heart)
+  expect story(edit heart, 10_000) == "VP 8000, VP 9000, VP 10000"
+}
+
+test "effort doesn't shorten the silence that ends a race" {
+  var heart = silenced_heart()
+  heart.start_pacer(sample.leads, Settings { ..watchful_vvi, effort: 40 })
+  _ = heart.advance(4011)
+  expect story(edit heart, 7012) == "calm 7012"
+}
+
+test "a beat at the last moment keeps a race on" {
+  var heart = silenced_heart()
+  _ = heart.advance(4011)
+  heart.touch(sample.leads.atrium)
+  expect story(edit heart, 11_012)
+    == "touch 7012, AE 7012, VP 8000, VP 9000, VP 10000, VP 11000, calm 11012"
+}
+
+test "a race ends at once if new settings make that overdue, unless a beat comes" {
+  var heart = silenced_heart()
+  _ = heart.advance(3000)
+  heart.start_pacer(sample.leads, Settings { ..watchful_vvi, base_rate: 100 })
+  var touched = copy heart
+  expect is_racing(heart)
+  expect story(edit heart, 6001) == "set 6001, calm 6001"
+
+  touched.touch(sample.leads.atrium)
+  expect story(edit touched, 6001) == "set 6001, touch 6001, AE 6001"
+  expect is_racing(touched)
+}
