@@ -300,6 +300,23 @@ spec fn are_paced_together(run: [Response], inputs: [Input], before: Int, now: I
     and every time in before..now { inputs[time].settings == inputs[now].settings }
 }
 
+// No millisecond ends with a race on, unless the atrium has beaten within four beats at the base
+// rate that's in force.
+pub fn leaves_no_silent_race(first: Settings, inputs: [Input]) -> List<Response> {
+  claim if succeeds {
+    result.size == inputs.size and every now in 0..result.size {
+      if beats_in_race(result[..now + 1]) is not none {
+        any then in -1..now + 1 {
+          atrium_beat_or_echo(result, then)
+            and now - then < 4 * beat_ms(inputs[now].settings.base_rate)
+        }
+      }
+    }
+  }
+
+  play(first, inputs)
+}
+
 // From any state, and so after any changes, the ventricle never waits too long while the settings
 // stay the same, except in AAI.
 pub fn leaves_no_pause(edit pacer: Pacer, heard: [Heard]) -> List<Response> {
