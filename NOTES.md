@@ -19,6 +19,7 @@ None.
 13. No effort from 0 to 100 is ever refused, or changes whether the other settings are.
 14. When the pacer paces the atrium and then the ventricle in one heartbeat, with no change of settings in between, the two pulses are exactly the AV delay apart, whatever the effort.
 15. A plot hides nothing: each mark in the strip's time has its label, or is a `set` or `touch` with the same word over its place or right beside it.
+16. A race is never on once the atrium has been silent for four beats at the base rate, except until the next millisecond after a change of settings.
 
 ## Other rules
 - If the effort is out of range and another setting is wrong too, the refusal gives the other's reason.
@@ -29,7 +30,6 @@ None.
 - A beat that's sensed in the very millisecond that a wait runs out is in time. The pacer doesn't hear its own pulses, but each lead hears the waves that the other starts.
 - Beginning afresh counts as the beat before the atrium's first, so that one can be quick.
 - `race` and `calm` are the atrium's marks. They come before a mark for the ventricle in the same millisecond, and a plot puts them with the atrium's labels.
-- Only beats end a race. So in VVI, where nothing paces the atrium, a race stays on for as long as the atrium is silent.
 - A pulse that's lost still counts as a beat for the pacer's timers, and isn't tried again.
 - In every mode, the maximum rate must be above the base rate, the AV delay and the echo time must add up to less than a beat at the base rate, and the two leads must be on different spots. The effort plays no part in these.
 - Blocks and nodes belong to spots, so they stay when a cell is erased or redrawn. So does a running countdown. A cell that's redrawn while it fires takes the new cell's rest.

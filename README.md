@@ -102,7 +102,7 @@ A heartbeat starts in the upper chambers, the atria, and a moment later the lowe
 | **DDD** | The pacer looks after both, and keeps them in step. When the top speeds up, it has the bottom follow, up to the maximum rate. |
 | **DDI** | The pacer looks after both, but never hurries the bottom past the base rate plus any effort, however fast the top goes. |
 
-Following the top has a catch: if the atrium races, DDD chases it. Give the pacer a racing rate, and it notices after four quick beats, and eases the ventricles down to the base rate plus any effort. Once the atrium has calmed, it follows again.
+Following the top has a catch: if the atrium races, DDD chases it. Give the pacer a racing rate, and it notices after four quick beats, and eases the ventricles down to the base rate plus any effort. Once the atrium has calmed, or has been silent for a few seconds, the race is over and DDD follows again.
 
 ### Why pedal?
 
@@ -132,13 +132,17 @@ A pacer's `atrium_wait` and `ventricle_wait` say in how many milliseconds each l
 
 ### A racing atrium
 
-A beat in the atrium is *quick* if it comes sooner than one beat at the racing rate after the one before. Sensed beats, echoes and pulses, even lost ones, all count. With no racing rate, none is quick. In every mode, the fourth quick beat in a row begins a race, and the fourth in a row that isn't quick ends it. Each takes effect from the next millisecond, and a pacer's `is_racing()` says whether a race is on.
+A beat in the atrium is *quick* if it comes sooner than one beat at the racing rate after the one before. Sensed beats, echoes and pulses, even lost ones, all count. With no racing rate, none is quick. In every mode, the fourth quick beat in a row begins a race, and the fourth in a row that isn't quick ends it.
+
+A race also ends, in every mode, in the millisecond when the atrium has had no beat for four times one beat at the base rate, whatever the effort. A beat in that very millisecond is in time. If new settings make that end overdue, it comes in the next millisecond, unless a beat does. The count of quick beats then starts again.
+
+Each beginning and end takes effect from the next millisecond, and a pacer's `is_racing()` says whether a race is on.
 
 A race moves pulses only in DDD. There the ventricle's pulse is also held back until this long after its last beat: one beat at the maximum rate, plus 100 ms for each of its beats after the millisecond in which the race began, up to one working beat.
 
 ### Marks and changes
 
-The strip marks `AS` and `VS` for a beat sensed in the atrium or the ventricle, `AP` and `VP` for a pulse, `AE` for an echo, and `AP?` and `VP?` for a pulse whose cell couldn't fire. `race` and `calm` come right after the beat that begins or ends a race, and a Pacer that's outside a Heart gives them as its response's `turn`. The strip also marks each call of `touch`, `block` and `unblock`, and the pacer's `on`, `off` and `set`.
+The strip marks `AS` and `VS` for a beat sensed in the atrium or the ventricle, `AP` and `VP` for a pulse, `AE` for an echo, and `AP?` and `VP?` for a pulse whose cell couldn't fire. `race` and `calm` mark where a race begins and ends, right after any beat in the atrium in that millisecond, and a Pacer that's outside a Heart gives them as its response's `turn`. The strip also marks each call of `touch`, `block` and `unblock`, and the pacer's `on`, `off` and `set`.
 
 Pedals or a dragged finger can make hundreds of marks a second. So `plot`, which takes the marks in order, leaves out a `set` or `touch` label that would overlap one of the same word that's already shown in any row, or have no space between them. No other label is ever left out, and the strip itself keeps every mark.
 
@@ -178,7 +182,8 @@ Of a pacer, from the time it's switched on, for anything that its leads may hear
 - In DDI and VVI, the ventricle is never paced sooner than one working beat after its last beat.
 - The working beat is never shorter than one beat at the maximum rate, and with an effort of 0 it's one beat at the base rate.
 - Changing just the effort is refused exactly when it's outside 0 to 100, and raising it never makes either lead's countdown longer.
-- A race begins and ends with just the beats that the rules above say, and `is_racing()` is true from the one until the other.
+- A race begins and ends with just the beats or the silence that the rules above say, and `is_racing()` is true from the one until the other.
+- No millisecond ends with a race on once the atrium has been silent for four beats at the base rate that's in force.
 - Except in AAI, the ventricle is sensed or paced within the AV delay plus the longer of these: the working beat, or the echo time and one beat at the maximum rate. That limit is proved only from the last change of settings, so it doesn't cover a pause during which the effort keeps changing.
 - It reports each beat that it hears, and never paces a lead in a millisecond when it hears a beat there. It calls a beat an echo exactly when that's in the atrium, within `echo_ms` after the ventricle's.
 - Sending the same settings again leaves the pacer just as it was, and so do settings that it refuses.

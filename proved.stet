@@ -108,10 +108,12 @@ spec fn is_quick(run: [Response], inputs: [Input]) -> Bool {
     and not atrium_has_waited(run, run.size, beat_ms(rate))
 }
 
-// Counts the atrium's last beats that were all quick, or all not.
+// Counts the atrium's last beats that were all quick, or all not, back to any silence that ended a
+// race.
 spec fn in_a_row(run: [Response], inputs: [Input], quick: Bool) -> Int {
   last = run.last() else return 0
   before = run[..run.size - 1]
+  if last.atrium is none and last.turn == :calm { return 0 }
   if last.atrium is none { return in_a_row(before, inputs, quick) }
   if is_quick(before, inputs) == quick { in_a_row(before, inputs, quick) + 1 } else { 0 }
 }
@@ -149,12 +151,19 @@ spec fn right_response(run: [Response], now: Int, inputs: [Input]) -> Response {
     } else {
       none
     },
-    turn: if atrium_beat_or_echo(run, now) { right_turn(run[..now], inputs) } else { none },
+    turn: if atrium_beat_or_echo(run, now) {
+      right_turn(run[..now], inputs)
+    } else if beats_in_race(run[..now]) is not none
+        and atrium_has_waited(run, now, 4 * beat_ms(input.settings.base_rate)) {
+      :calm
+    } else {
+      none
+    },
   }
 }
 
 // No pulse comes before it's due or after, by the mode and settings in force, and each race begins
-// and ends with just the right beat.
+// and ends in just the right millisecond.
 pub fn play(first: Settings, inputs: [Input]) -> List<Response> {
   claim succeeds
     == (Pacer.new(first) succeeds and every input in inputs { Pacer.new(input.settings) succeeds })

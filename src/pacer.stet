@@ -5,6 +5,9 @@ pub const minute_ms = 60_000
 // This many quick beats in a row begin a race, and as many that aren't quick end it.
 const beats_to_turn = 4
 
+// A race also ends once the atrium has been silent for this many beats at the base rate.
+const silent_beats_to_calm = 4
+
 // In a race, each beat of the ventricle holds its next pulse back this much longer.
 const easing_ms = 100
 
@@ -61,7 +64,7 @@ pub data Heard { atrium: Bool, ventricle: Bool }
 // Only the atrium has echoes.
 pub type Event = sensed | echo | paced
 
-// A beat in the atrium may begin a race, or end one.
+// A beat in the atrium may begin a race or end one, and a long silence there ends one too.
 pub type Turn = race | calm
 
 pub data Response { atrium: Event?, ventricle: Event?, turn: Turn? = none }
@@ -270,7 +273,7 @@ pub fn Pacer.tick(edit self, heard: Heard) -> Response {
       and counts_down(old @ventricle_wait, @ventricle_wait, result.ventricle)
   }
 
-  // A race is on from the beat that begins it until the one that ends it.
+  // A race is on from the turn that begins it until the one that ends it.
   claim @is_racing()
     == if result.turn is some(turn) { turn == :race } else { (old self).is_racing() }
 
@@ -291,9 +294,13 @@ pub fn Pacer.tick(edit self, heard: Heard) -> Response {
   // begins.
   var rhythm = copy @rhythm
   if rhythm.is_racing and response.ventricle is not none { rhythm.eased_ms += easing_ms }
+  silence_ms = @ages.atrium_or_echo + 1
   if response.atrium is not none {
-    is_quick = @settings.racing_rate is some(rate) and @ages.atrium_or_echo + 1 < interval_ms(rate)
+    is_quick = @settings.racing_rate is some(rate) and silence_ms < interval_ms(rate)
     response.turn = rhythm.count_atrium_beat(is_quick)
+  } else if rhythm.is_racing and silence_ms >= silent_beats_to_calm * @slowest_ms {
+    rhythm = Rhythm {}
+    response.turn = :calm
   }
 
   self = timed(@settings, @slowest_ms, @fastest_ms, @working_ms, @ages.after(response), rhythm)

@@ -119,9 +119,9 @@ test "a race takes four quick beats in a row, and four others in a row end it, i
     == "race 4, calm 2403"
 }
 
-test "the pacer's own pulses end a race, so in VVI a silent atrium doesn't" {
+test "the pacer's own pulses end a race, and in VVI the atrium's silence does" {
   expect turns(Settings { ..watchful, mode: :aai }, [1, 2, 3, 4], 9000) == "race 4, calm 4004"
-  expect turns(Settings { ..watchful, mode: :vvi }, [1, 2, 3, 4], 9000) == "race 4"
+  expect turns(Settings { ..watchful, mode: :vvi }, [1, 2, 3, 4], 9000) == "race 4, calm 4004"
 }
 
 test "a silence ends a race in DDD and DDI too, while the ventricle calls off the atrium's pulses" {

@@ -9,7 +9,8 @@ pub data PlainPacer {
   now: Int = 0,
   atrium: List<Beat> = [Beat { at: 0, event: :sensed }],
   ventricle: List<Beat> = [Beat { at: 0, event: :sensed }],
-  // Whether each of the atrium's beats was quick, by the settings of its time.
+  // Whether each of the atrium's beats was quick, by the settings of its time. A silence that ends
+  // a race empties it.
   were_quick: List<Bool> = [],
   racing_since: Int? = none,
 }
@@ -21,7 +22,7 @@ pub fn beat_ms(rate: Int) -> Int { (60_000 + rate - 1) / rate }
 pub fn PlainPacer.tick(edit self, heard: Heard) -> Response {
   @now += 1
   var response = Response { atrium: @atrium_event(heard), ventricle: @ventricle_event(heard) }
-  if response.atrium is not none { response.turn = @judge_beat() }
+  response.turn = if response.atrium is none { @judge_silence() } else { @judge_beat() }
   if response.atrium is some(event) { @atrium.push(Beat { at: @now, event }) }
   if response.ventricle is some(event) { @ventricle.push(Beat { at: @now, event }) }
   response
@@ -40,6 +41,16 @@ fn PlainPacer.judge_beat(edit self) -> Turn? {
   }
 
   none
+}
+
+fn PlainPacer.judge_silence(edit self) -> Turn? {
+  if @racing_since is none or @now - latest(@atrium) < 4 * beat_ms(@settings.base_rate) {
+    return none
+  }
+
+  @racing_since = none
+  @were_quick.clear()
+  :calm
 }
 
 fn PlainPacer.atrium_event(self, heard: Heard) -> Event? {
