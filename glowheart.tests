@@ -23,6 +23,27 @@ fn firing_times(edit heart: Heart, spot: Spot, ms: Size) -> List<Int> {
 
 expect spots_of("é#\n\n#", '#') == [Spot { x: 1, y: 0 }, Spot { x: 0, y: 2 }]
 
+test "each character that a reader sees is one cell, and counts as its first code point" {
+  hearts = "\u{2764}\u{fe0f}".repeat(3)
+  flag_and_thumb = "\u{1f1e8}\u{1f1ed}#\u{1f44d}\u{1f3fd}#"
+  family = "\u{1f468}\u{200d}\u{1f469}\u{200d}\u{1f467}#"
+  accented = "e\u{301}#e#"
+  expect columns_of(hearts, '\u{2764}') == [0, 1, 2]
+  expect columns_of(flag_and_thumb, '#') == [1, 3]
+  expect columns_of(family, '#') == [1] and columns_of(family, '\u{1f469}') == []
+  expect columns_of(accented, 'e') == [0, 2] and columns_of(accented, '#') == [1, 3]
+  expect columns_of(accented, '\u{301}') == [] and columns_of(accented, '\u{e9}') == []
+}
+
+fn columns_of(row: Str, symbol: Char) -> List<Int> { spots_of(row, symbol).map(spot => spot.x) }
+
+test "a wave crosses a row that's drawn as red hearts" {
+  var heart = Heart.new(5, 1)
+  heart.draw(spots_of("\u{2764}\u{fe0f}".repeat(3), '\u{2764}'), quick)
+  heart.touch(left_end)
+  expect firing_times(edit heart, middle, 200) == [3]
+}
+
 test "a touch starts one wave" {
   var heart = strand()
   heart.touch(left_end)
