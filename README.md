@@ -65,6 +65,8 @@ fn main() {
 }
 ```
 
+`spots_of(drawing, symbol)` takes each character, as a reader sees it, for one cell, even an emoji, a flag or a letter with an accent. One that's made of several code points counts as the first of them. So the symbol for ❤️ is `'\u{2764}'`, and a drawing can't tell 👍 from 👍🏽, 🇨🇭 from 🇨🇦, or `e` from an `e` whose accent is typed as a separate mark.
+
 | Call on a Heart | What it does |
 |-|-|
 | `draw(spots, cell)`, `erase(spots)` | A cell fires for 1 to 31 ms, passes the pulse to the four cells beside it, and rests for 1 to 511 ms. It may belong to one of the four chambers. |
@@ -202,7 +204,7 @@ Of the clock: `advance(ms)` moves it on by `ms`, and returns a level for each of
 - That the show is the same however its time is cut into calls is tested, and so is that `pacer()` returns the running pacer.
 - The pacer's proofs are about one pacer, so they don't limit a pause that spans a moved lead or a time when it's off. The maximum rate is tested while pacers are swapped.
 - The proofs about cells leave out which chamber a cell belongs to, and the rate at which a node fires. When a node is due, the marks for what the caller does, the lamps' brightness and each chamber's count of busy cells are compared with plain models.
-- Where a plot puts its labels, and which it leaves out, is tested on generated marks. Chamber movements, the strip's line, scrolling, the rest of the plot and the sample heart have example tests.
+- Where a plot puts its labels, and which it leaves out, is tested on generated marks. Chamber movements, the strip's line, scrolling, the rest of the plot, reading a drawing and the sample heart have example tests.
 - With no sinus node, the sample heart is tested at generated base rates: it's paced at that rate whatever the AV delay, and on the other default settings it recovers from a touch on either lead. That recovery is also tested at generated efforts, on the default base rate.
 - Which reason a refusal gives has example tests.
 - That the tour's scenes match their captions, and that its bars and labels fit the screen, is tested.

@@ -6,6 +6,7 @@ pub module
 
 part src/terms
 
+import unicode
 import ./src/cell as cells
 import ./src/frame as frames
 import ./src/muscle { Muscle }
@@ -107,12 +108,13 @@ pub fn Heart.new(width: Size, height: Size) -> Heart {
 pub fn Heart.width(self) -> Size { @tissue.width }
 pub fn Heart.height(self) -> Size { @tissue.height }
 
-// Returns the spots where a drawing has this symbol. Each character is one cell.
+// Returns the spots where a drawing has this symbol. Each character that a reader sees is one cell,
+// and one that's made of several code points counts as the first of them.
 pub fn spots_of(drawing: Str, symbol: Char) -> List<Spot> {
   var spots = List<Spot>()
   for y, line in drawing.lines() {
-    for x, drawn in line.char_list() {
-      if drawn == symbol { spots.push(Spot { x, y }) }
+    for x, drawn in unicode.graphemes(line).list() {
+      if drawn.chars.first() == symbol { spots.push(Spot { x, y }) }
     }
   }
 

@@ -2,6 +2,7 @@
 
 pub module
 
+import unicode
 import ./glowheart { Cell, Heart, Leads, Spot, spots_of }
 
 // This is the visitor's view, so the heart's right side is on the left.
@@ -69,7 +70,7 @@ pub const left_bundle: List<Spot> = spots_of(drawing, 'l')
 // its ventricles beat 32 times a minute by themselves. With both bundles blocked, they stop.
 pub fn heart() -> Heart {
   lines = drawing.lines()
-  var heart = Heart.new(lines.map(line => line.size).max() else 0, lines.size)
+  var heart = Heart.new(lines.map(line => unicode.grapheme_count(line)).max() else 0, lines.size)
   build(edit heart) catch error { panic("the grid is as large as the drawing, but {error}") }
   heart
 }
