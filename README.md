@@ -101,10 +101,14 @@ A heartbeat starts in the upper chambers, the atria, and a moment later the lowe
 |-|-|
 | **AAI** | The pacer only starts beats at the top, and trusts the heart to pass them down. If the way is blocked, the ventricles get no help. |
 | **VVI** | The pacer only looks after the bottom. That keeps a blocked heart going, but its top and bottom beat out of step. |
-| **DDD** | The pacer looks after both, and keeps them in step. When the top speeds up, it has the bottom follow, up to the maximum rate. |
+| **DDD** | The pacer looks after both, and keeps them in step. When the top speeds up, it has the bottom follow, but only so far: the maximum rate sets one limit, and the AV delay and the echo time set another. |
 | **DDI** | The pacer looks after both, but never hurries the bottom past the base rate plus any effort, however fast the top goes. |
 
-Following the top has a catch: if the atrium races, DDD chases it. Give the pacer a racing rate, and it notices after four quick beats, and eases the ventricles down to the base rate plus any effort. Once the atrium has calmed, or has been silent for a few seconds, the race is over and DDD follows again.
+DDD can lose the top well below its maximum rate. After each beat at the top, it waits the AV delay and paces the bottom, and then for the echo time it takes any beat at the top for an echo. So it can only follow every beat while a beat lasts longer than those two together. By default that's 440 ms, or up to 136 beats a minute, however high the maximum rate is.
+
+Beyond that, if the way down is blocked, a visitor sees the bottom suddenly slow to half speed while the top hurries on, and every other beat at the top is marked `AE`. With a maximum rate of 180, the bottom keeps up with a top at 136, but at 137 it beats only 69 times a minute. A much faster top has only every third beat followed, or fewer. A shorter AV delay or echo time raises this limit.
+
+Following the top has another catch: if the atrium races, DDD chases it. Give the pacer a racing rate, and it notices after four quick beats, and eases the ventricles down to the base rate plus any effort. Once the atrium has calmed, or has been silent for a few seconds, the race is over and DDD follows again.
 
 ### Why pedal?
 

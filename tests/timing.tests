@@ -482,3 +482,19 @@ test "a race ends at once if new settings make that overdue, unless a beat comes
   expect story(edit touched, 6001) == "set 6001, touch 6001, AE 6001"
   expect is_racing(touched)
 }
+
+test "DDD follows the atrium only while a beat is longer than the AV delay and the echo time" {
+  (sinus_rate, echo_ms, counts) = each(
+    (136, 280, [136, 0, 135]),  // The last beat is followed just after the minute ends.
+    (137, 280, [69, 68, 69]),
+    (137, 278, [69, 68, 69]),  // A beat takes 438 ms, which is just the two together.
+    (137, 277, [137, 0, 137]),
+    (300, 280, [100, 200, 100]),
+  )
+  var heart = blocked_heart(Settings { max_rate: 180, echo_ms })
+  heart.set_node(sample.sinus_node, sinus_rate)
+  _ = heart.advance(10_000)
+  marks = heart.advance(60_000).marks
+  notes: [Note] = [:atrium_sensed, :atrium_echo, :ventricle_paced]
+  expect notes.map(note => marks.count(mark => mark.note == note)) == counts
+}
