@@ -1,3 +1,5 @@
+import ./tests/reading { story }
+
 const quick = Cell { delay_ms: 1, rest_ms: 50 }
 const left_end = Spot { x: 0, y: 0 }
 const middle = Spot { x: 2, y: 0 }
@@ -28,14 +30,14 @@ test "each character that a reader sees is one cell, and counts as its first cod
   flag_and_thumb = "\u{1f1e8}\u{1f1ed}#\u{1f44d}\u{1f3fd}#"
   family = "\u{1f468}\u{200d}\u{1f469}\u{200d}\u{1f467}#"
   accented = "e\u{301}#e#"
-  expect columns_of(hearts, '\u{2764}') == [0, 1, 2]
-  expect columns_of(flag_and_thumb, '#') == [1, 3]
-  expect columns_of(family, '#') == [1] and columns_of(family, '\u{1f469}') == []
-  expect columns_of(accented, 'e') == [0, 2] and columns_of(accented, '#') == [1, 3]
-  expect columns_of(accented, '\u{301}') == [] and columns_of(accented, '\u{e9}') == []
+  expect drawn_at(hearts, '\u{2764}') == [0, 1, 2]
+  expect drawn_at(flag_and_thumb, '#') == [1, 3]
+  expect drawn_at(family, '#') == [1] and drawn_at(family, '\u{1f469}') == []
+  expect drawn_at(accented, 'e') == [0, 2] and drawn_at(accented, '#') == [1, 3]
+  expect drawn_at(accented, '\u{301}') == [] and drawn_at(accented, '\u{e9}') == []
 }
 
-fn columns_of(row: Str, symbol: Char) -> List<Int> { spots_of(row, symbol).map(spot => spot.x) }
+fn drawn_at(row: Str, symbol: Char) -> List<Int> { spots_of(row, symbol).map(spot => spot.x) }
 
 test "a wave crosses a row that's drawn as red hearts" {
   var heart = Heart.new(5, 1)
@@ -104,14 +106,10 @@ test "a spot that's off the grid is refused, and nothing changes" {
 
 const ends = Leads { atrium: left_end, ventricle: right_end }
 
-fn story(strip: Strip) -> Text {
-  strip.marks.map(mark => "{mark.note.label} {mark.at_ms}").join(", ")
-}
-
 test "the pacer hears the wave that its pulse starts, but not the pulse" {
   var heart = strand()
   heart.start_pacer(ends)
-  expect story(heart.advance(2100)) == "on 1, AP 1000, VS 1004, AP 2000, VS 2004"
+  expect story(edit heart, 2100) == "on 1, AP 1000, VS 1004, AP 2000, VS 2004"
 }
 
 test "the pacer bridges a blocked pathway, and stands back once it's open" {
@@ -119,19 +117,19 @@ test "the pacer bridges a blocked pathway, and stands back once it's open" {
   heart.set_node(left_end, 75)
   heart.start_pacer(ends)
   heart.block([middle])
-  expect story(heart.advance(1000)) == "on 1, block 1, AS 800, VP 960"
+  expect story(edit heart, 1000) == "on 1, block 1, AS 800, VP 960"
   expect heart.phase(right_end) == :resting(11)
   heart.unblock([middle])
-  expect story(heart.advance(1000)) == "open 1001, AS 1600, VS 1604"
+  expect story(edit heart, 2000) == "open 1001, AS 1600, VS 1604"
   heart.stop_pacer()
-  expect story(heart.advance(2000)) == "off 2001"
+  expect story(edit heart, 4000) == "off 2001"
 }
 
 test "a pulse into a cell that can't fire is marked as lost" {
   var heart = strand()
   heart.start_pacer(ends)
   heart.block([left_end, right_end])
-  expect story(heart.advance(1160)) == "on 1, block 1, AP? 1000, VP? 1160"
+  expect story(edit heart, 1160) == "on 1, block 1, AP? 1000, VP? 1160"
 }
 
 test "a pulse into a resting cell is marked as lost, and doesn't disturb its rest" {
@@ -142,9 +140,9 @@ test "a pulse into a resting cell is marked as lost, and doesn't disturb its res
   heart.touch(right_end)
   _ = heart.advance(10)
   heart.start_pacer(ends, Settings { base_rate: 150, max_rate: 300, av_delay_ms: 100, echo_ms: 0 })
-  expect story(heart.advance(500)) == "on 11, AP? 410, VP? 510"
+  expect story(edit heart, 510) == "on 11, AP? 410, VP? 510"
   expect heart.phase(left_end) == :resting(3) and heart.phase(right_end) == :resting(3)
-  expect story(heart.advance(400)) == "AP 810, VP 910"
+  expect story(edit heart, 910) == "AP 810, VP 910"
 }
 
 test "starting a pacer over a running one takes the new settings and leads, and waits afresh" {
@@ -153,7 +151,7 @@ test "starting a pacer over a running one takes the new settings and leads, and 
   heart.start_pacer(ends)
   _ = heart.advance(800)
   heart.start_pacer(Leads { atrium: middle, ventricle: left_end }, Settings { base_rate: 100 })
-  expect story(heart.advance(760)) == "on 801, AP? 1400, VP 1560"
+  expect story(edit heart, 1560) == "on 801, AP? 1400, VP 1560"
   expect heart.phase(left_end) == :firing(1) and heart.phase(right_end) == :ready
 }
 
@@ -169,7 +167,7 @@ test "a touch at the last moment calls the pulse off" {
   heart.start_pacer(ends)
   _ = heart.advance(999)
   heart.touch(left_end)
-  expect story(heart.advance(10)) == "touch 1000, AS 1000, VS 1004"
+  expect story(edit heart, 1009) == "touch 1000, AS 1000, VS 1004"
 }
 
 test "bad settings or leads leave the old pacer running" {

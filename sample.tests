@@ -1,4 +1,5 @@
-import ./glowheart { Note, Settings, Strip }
+import ./glowheart { Settings, Strip }
+import ./tests/reading { different_gaps, labels }
 
 // A pacer that's set this low never steps in, so its marks show what the heart does by itself.
 const listening = Settings { base_rate: 1, av_delay_ms: 10_000 }
@@ -9,33 +10,19 @@ fn settled(edit heart: Heart) -> Strip {
   heart.advance(6000)
 }
 
-fn times(strip: Strip, note: Note) -> List<Int> {
-  strip.marks.filter(mark => mark.note == note).map(mark => mark.at_ms)
-}
-
-// Returns the different gaps between marks of one kind.
-fn gaps(strip: Strip, note: Note) -> List<Int> {
-  at = times(strip, note)
-  Set.of(List.filled_by(max(at.size - 1, 0), i => at[i + 1] - at[i])).keys()
-}
-
-fn labels(strip: Strip) -> List<Str> {
-  Set.of(strip.marks.map(mark => mark.note.label)).keys().sorted()
-}
-
 test "a healthy heart is left alone" {
   var toy = heart()
   toy.start_pacer(leads)
   strip = settled(edit toy)
   expect labels(strip) == ["AS", "VS"]
-  expect gaps(strip, :ventricle_sensed) == [834]
+  expect different_gaps(strip, :ventricle_sensed) == [834]
 }
 
 test "with the AV node blocked, the ventricles fall back on their own slow beat" {
   var toy = heart()
   toy.start_pacer(leads, listening)
   toy.block(av_node)
-  expect gaps(settled(edit toy), :ventricle_sensed) == [1875]
+  expect different_gaps(settled(edit toy), :ventricle_sensed) == [1875]
 }
 
 test "with the AV node or both bundles blocked, the pacer follows the atrium" {
@@ -44,7 +31,7 @@ test "with the AV node or both bundles blocked, the pacer follows the atrium" {
   toy.block(if each(true, false) { av_node } else { right_bundle + left_bundle })
   strip = settled(edit toy)
   expect labels(strip) == ["AS", "VP"]
-  expect gaps(strip, :ventricle_paced) == [834]
+  expect different_gaps(strip, :ventricle_paced) == [834]
 }
 
 test "with no sinus node, the pacer starts each beat and the heart does the rest" {
@@ -59,7 +46,7 @@ test "a racing atrium is followed only up to the maximum rate" {
   toy.start_pacer(leads)
   toy.block(av_node)
   toy.set_node(sinus_node, 130)
-  expect gaps(settled(edit toy), :ventricle_paced).min() == 500
+  expect different_gaps(settled(edit toy), :ventricle_paced).min() == 500
 }
 
 test "a touch on a ventricle echoes in the atrium, and doesn't start an endless loop" {

@@ -1,5 +1,7 @@
-import glowheart { Note, Strip }
+import glowheart { Strip }
 import system { FakeStdout }
+import ../tests/hearts { is_racing }
+import ../tests/reading { gaps }
 
 test "the strips tell the story that their captions do" {
   var stdout = FakeStdout.new()
@@ -45,18 +47,13 @@ test "no caption or label is cut off in any frame of the tour" {
   }
 }
 
-fn gaps(strip: Strip, note: Note) -> List<Int> {
-  at = strip.marks.filter(mark => mark.note == note).map(mark => mark.at_ms)
-  List.filled_by(at.size - 1, i => at[i + 1] - at[i])
-}
-
 test "the scenes about modes, races and effort have the rates that their captions give" {
   var heart = sample.heart(), strips = Map<Scene, Strip>()
   _ = heart.advance(each(0, shown_ms))  // The played tour starts later than the printed one.
   for scene in Scene.all {
     begin(scene, edit heart)
     strips[scene] = heart.advance(scene_ms)
-    expect (heart.pacer() is some(pacer) and pacer.is_racing()) == (scene == :ridden_out)
+    expect is_racing(heart) == (scene == :ridden_out)
     expect screen.page(heart, strips[scene], "").contains("effort 40") == (scene == :pedaling)
   }
 

@@ -2,7 +2,7 @@ import random
 import ./plain_pacer { PlainPacer, any_settings }
 
 // Lists what a pacer does up to a time, given the times of the heart's own beats.
-fn story(settings: Settings, atrium: [Int], ventricle: [Int], until: Int) -> Text {
+fn responses(settings: Settings, atrium: [Int], ventricle: [Int], until: Int) -> Text {
   var pacer = Pacer.new(settings), events = List<Text>()
   for now in 1..=until {
     response = pacer.tick(Heard { atrium: atrium.has(now), ventricle: ventricle.has(now) })
@@ -17,45 +17,45 @@ fn story(settings: Settings, atrium: [Int], ventricle: [Int], until: Int) -> Tex
 const usual = Settings {}
 
 test "a silent heart is paced in both places at the base rate" {
-  expect story(usual, [], [], 2160) == "A paced 1000, V paced 1160, A paced 2000, V paced 2160"
+  expect responses(usual, [], [], 2160) == "A paced 1000, V paced 1160, A paced 2000, V paced 2160"
 }
 
 test "a heart that beats in time is left alone, even at the last moment" {
-  expect story(usual, [600, 1600], [700, 1760], 2000)
+  expect responses(usual, [600, 1600], [700, 1760], 2000)
     == "A sensed 600, V sensed 700, A sensed 1600, V sensed 1760"
 }
 
 test "the ventricle is paced when it doesn't follow the atrium" {
-  expect story(usual, [600, 700], [], 1000) == "A sensed 600, A sensed 700, V paced 760"
+  expect responses(usual, [600, 700], [], 1000) == "A sensed 600, A sensed 700, V paced 760"
 }
 
 test "a fast atrium is followed no faster than the maximum rate" {
-  expect story(usual, [300, 790], [], 1000)
+  expect responses(usual, [300, 790], [], 1000)
     == "A sensed 300, V paced 500, A sensed 790, V paced 1000"
 }
 
 test "a beat in the ventricle restarts both waits" {
-  expect story(usual, [], [1000], 2000) == "V sensed 1000, A paced 1840, V paced 2000"
+  expect responses(usual, [], [1000], 2000) == "V sensed 1000, A paced 1840, V paced 2000"
 }
 
 test "an echo isn't followed" {
-  expect story(usual, [280], [], 1160) == "A echo 280, A paced 1000, V paced 1160"
-  expect story(usual, [281], [], 1000) == "A sensed 281, V paced 500"
+  expect responses(usual, [280], [], 1160) == "A echo 280, A paced 1000, V paced 1160"
+  expect responses(usual, [281], [], 1000) == "A sensed 281, V paced 500"
 }
 
 test "a pulse too soon after an echo is held back, and the ventricle waits for it" {
-  expect story(Settings { max_rate: 75 }, [280], [], 1240)
+  expect responses(Settings { max_rate: 75 }, [280], [], 1240)
     == "A echo 280, A paced 1080, V paced 1240"
 }
 
 test "the atrium gets one pulse a heartbeat, even if the AV delay has room for more" {
-  expect story(Settings { max_rate: 300, av_delay_ms: 500 }, [], [], 2500)
+  expect responses(Settings { max_rate: 300, av_delay_ms: 500 }, [], [], 2500)
     == "A paced 1000, V paced 1500, A paced 2000, V paced 2500"
 }
 
 test "the ventricle is paced just as the AV delay runs out, however long that is" {
   av_delay_ms = each(1, 159, 161, 250, 699)
-  expect story(Settings { max_rate: 300, av_delay_ms }, [300], [], 300 + av_delay_ms)
+  expect responses(Settings { max_rate: 300, av_delay_ms }, [300], [], 300 + av_delay_ms)
     == "A sensed 300, V paced {300 + av_delay_ms}"
 }
 
@@ -101,18 +101,17 @@ test "a pacer agrees with a plain model through many races" (seed: u32) {
   }
 }
 
-// A beat is quick if it comes in under 300 ms.
-const watchful = Settings { racing_rate: 200 }
+const quick_under_300_ms = Settings { racing_rate: 200 }
 
 fn turns(settings: Settings, atrium: [Int], until: Int) -> Text {
-  story(settings, atrium, [], until)
+  responses(settings, atrium, [], until)
     .split_text(", ")
     .filter(event => event.starts_with("race") or event.starts_with("calm"))
     .join(", ")
 }
 
 test "a race takes four quick beats in a row, and four others in a row end it, in any mode" {
-  settings = Settings { ..watchful, mode: each(Mode.all) }
+  settings = Settings { ..quick_under_300_ms, mode: each(Mode.all) }
   expect turns(settings, [299, 598, 897, 1196, 1495], 1500) == "race 1196"
   expect turns(settings, [1, 2, 3, 303, 304, 305, 306, 307], 400) == "race 307"
   expect turns(settings, [1, 2, 3, 4, 304, 604, 904, 1203, 1503, 1803, 2103, 2403], 2500)
@@ -120,19 +119,26 @@ test "a race takes four quick beats in a row, and four others in a row end it, i
 }
 
 test "the pacer's own pulses end a race, and in VVI the atrium's silence does" {
-  expect turns(Settings { ..watchful, mode: :aai }, [1, 2, 3, 4], 9000) == "race 4, calm 4004"
-  expect turns(Settings { ..watchful, mode: :vvi }, [1, 2, 3, 4], 9000) == "race 4, calm 4004"
+  expect turns(Settings { ..quick_under_300_ms, mode: :aai }, [1, 2, 3, 4], 9000)
+    == "race 4, calm 4004"
+  expect turns(Settings { ..quick_under_300_ms, mode: :vvi }, [1, 2, 3, 4], 9000)
+    == "race 4, calm 4004"
 }
 
 test "a silence ends a race in DDD and DDI too, while the ventricle calls off the atrium's pulses" {
   ventricle = List.filled_by(10, i => 500 * i + 4)
-  expect story(Settings { ..watchful, mode: each(:ddd, :ddi) }, [1, 2, 3, 4], ventricle, 4004)
-    .ends_with("V sensed 3504, calm 4004, V sensed 4004")
+  expect responses(
+    Settings { ..quick_under_300_ms, mode: each(:ddd, :ddi) },
+    [1, 2, 3, 4],
+    ventricle,
+    4004,
+  ).ends_with("V sensed 3504, calm 4004, V sensed 4004")
 }
 
 test "after a silence has ended a race, it takes four more quick beats to begin one" {
   atrium = [1, 2, 3, 4, 304, 604, 5000, 5001, 5002, 5003, 5004]
-  expect turns(Settings { ..watchful, mode: :vvi }, atrium, 5100) == "race 4, calm 4604, race 5004"
+  expect turns(Settings { ..quick_under_300_ms, mode: :vvi }, atrium, 5100)
+    == "race 4, calm 4604, race 5004"
 }
 
 test "the countdowns say when each pulse comes, if nothing more is heard" (seed: u32) {

@@ -1,3 +1,4 @@
+import ../tests/reading { starts_of }
 import ./strip { Mark, Note }
 
 fn spike_at(at: Int, height: i32) -> List<i32> {
@@ -77,20 +78,6 @@ test "a label is drawn whole, under its moment, in the first row with room" (cro
     expected[row] = expected[row].pad_end(column) + label
     expect rows == expected
   }
-}
-
-// Reads back the columns at which a label starts, in whichever row.
-fn starts_of(rows: [Text], label: Str) -> List<Int> {
-  var starts = List<Int>()
-  for row in rows {
-    var column = 0
-    for word in row.split(' ') {
-      if word == label { starts.push(column) }
-      column += word.size + 1
-    }
-  }
-
-  starts.sorted()
 }
 
 test "a plot hides nothing, and no `set` or `touch` crowds one of the same word" (crowd: Crowd) {

@@ -2,7 +2,7 @@
 import glowheart { Leads, Settings }
 import ../sample
 import ./hearts { still_heart }
-import ./strips { listed, story }
+import ./reading { listed, story }
 
 // ---- New settings count from the beats so far
 

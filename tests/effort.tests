@@ -2,7 +2,7 @@
 import glowheart { BadSettings, Mode, Settings }
 import ../sample
 import ./hearts { blocked_heart, fluttering_heart, still_heart, watchful, without_sinus_node }
-import ./strips { labels, listed, outline, story }
+import ./reading { labels, listed, outline, story }
 
 type Effort = Int where 0 <= it <= 100
 

@@ -1,21 +1,10 @@
 // What a plot of the sample heart shows when a visitor's calls come thick and fast.
 import glowheart { Settings, plot }
 import ../sample
-
-// Returns the columns at which a label starts, in whichever row.
-fn columns_of(rows: [Text], label: Str) -> List<Int> {
-  var columns = List<Int>()
-  for row in rows {
-    for column in 0..row.size {
-      if row.bytes[column..].starts_with(label) { columns.push(column) }
-    }
-  }
-
-  columns.sorted()
-}
+import ./reading { starts_of }
 
 test "pedals that report often take one row of the plot, and the strip keeps every report" {
-  (every_ms, labels, step) = each((10, 12, 4), (100, 10, 5))
+  (every_ms, shown, step) = each((10, 12, 4), (100, 10, 5))
   var heart = sample.heart()
   heart.block(sample.av_node)
   heart.start_pacer(sample.leads)
@@ -29,7 +18,8 @@ test "pedals that report often take one row of the plot, and the strip keeps eve
   expect strip.marks.count(mark => mark.note == :pacer_set) == 3000 / every_ms
   rows = plot(strip, 50, 8)
   expect rows.size == 11
-  expect columns_of(rows[10..], "set") == List.filled_by(labels, i => i * step)
+  expect starts_of(rows[10..], "set") == List.filled_by(shown, i => i * step)
+  expect rows[10].count("set") == shown
 }
 
 test "a dragged finger gets few labels, while each block and unblock gets its own" {
@@ -45,6 +35,7 @@ test "a dragged finger gets few labels, while each block and unblock gets its ow
   }
 
   rows = plot(strip, 50)
-  expect columns_of(rows, "touch") == [0, 6]
-  expect columns_of(rows, "block") == [16, 17] and columns_of(rows, "open") == [16]
+  expect starts_of(rows, "touch") == [0, 6]
+  expect starts_of(rows, "block") == [16, 17] and starts_of(rows, "open") == [16]
+  expect ["touch", "block", "open"].map(label => rows.sum(row => row.count(label))) == [2, 2, 1]
 }

@@ -2,7 +2,7 @@
 import glowheart { Settings }
 import ../sample
 import ./hearts { blocked_heart, still_heart, without_sinus_node }
-import ./strips { story }
+import ./reading { story }
 
 test "AAI stands in for the sinus node, but leaves blocked ventricles to their own slow beat" {
   var heart = without_sinus_node(Settings { mode: :aai })

@@ -2,7 +2,7 @@
 import glowheart { BadSettings, Heart, Settings }
 import ../sample
 import ./hearts { fluttering_heart, is_racing, watchful }
-import ./strips { outline, story }
+import ./reading { outline, story }
 
 const watchful_vvi = Settings { ..watchful, mode: :vvi }
 const easing_down = "VP 572, race 812, VP 1172, VP 1772, VP 2472, VP 3272, VP 4172"

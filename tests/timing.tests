@@ -3,7 +3,7 @@
 import glowheart { Note, Settings }
 import ../sample
 import ./hearts { blocked_heart, without_sinus_node }
-import ./strips { labels, story }
+import ./reading { labels, story, times }
 
 // These are above the escape node's rate, and below the usual maximum.
 type PacedRate = Int where 40 <= it < 120
@@ -28,8 +28,8 @@ test "a heart is paced at the base rate, whatever the AV delay" (base_rate: Pace
   beat_ms = 60_000.ceil_div(base_rate)
   av_delay_ms = 1 + Int(delay) % (beat_ms - Settings {}.echo_ms - 1)
   var heart = without_sinus_node(Settings { base_rate, av_delay_ms })
-  pulses = heart.advance(5 * beat_ms).marks.filter(mark => mark.note == :atrium_paced)
-  expect pulses.map(mark => mark.at_ms) == List.filled_by(5, i => (i + 1) * beat_ms)
+  pulses = times(heart.advance(5 * beat_ms), [:atrium_paced])
+  expect pulses == List.filled_by(5, i => (i + 1) * beat_ms)
 }
 
 // ---- Echoes

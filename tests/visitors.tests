@@ -1,7 +1,8 @@
 // The rules in NOTES.md, checked from outside while visitors press every button at random.
-import glowheart { Cell, Event, Heard, Heart, Leads, Note, Settings, Spot, Strip, spots_of }
+import glowheart { Cell, Event, Heard, Heart, Leads, Settings, Spot, spots_of }
 import random
 import ../src/plain_pacer { PlainPacer }
+import ./reading { times }
 
 const square = spots_of("###\n###\n###", '#')
 const leads = Leads { atrium: Spot { x: 0, y: 0 }, ventricle: Spot { x: 2, y: 2 } }
@@ -31,10 +32,6 @@ fn any_heart(edit rng: random.Rng) -> Heart {
   for spot in square { heart.draw([spot], any_cell(edit rng)) }
   heart.start_pacer(leads, settings)
   heart
-}
-
-fn times(strip: Strip, notes: [Note]) -> List<Int> {
-  strip.marks.filter(mark => notes.has(mark.note)).map(mark => mark.at_ms)
 }
 
 test "no cell fires while it's resting" (seed: u32) {
