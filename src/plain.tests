@@ -1,6 +1,7 @@
 // A slow model of the cells, one at a time, for other tests to compare with. It keeps the times at
 // which things happen, where the real code keeps countdowns.
-import ./cell { Cell, Chamber, Phase, Spot }
+import random
+import ./cell { Cell, Chamber, Delay, Phase, Rest, Spot }
 import ./muscle { Tally }
 
 pub data PlainCell {
@@ -81,5 +82,14 @@ pub fn PlainTissue.brightness(self, spot: Spot) -> Int {
     :ready => 32
     :resting(left) => 64 + left / 4
     :firing(_) => 255
+  }
+}
+
+// Returns a cell of any chamber or none, whose times are at most these.
+pub fn any_cell(edit rng: random.Rng, longest_delay_ms: Delay, longest_rest_ms: Rest) -> Cell {
+  Cell {
+    delay_ms: 1 + rng.below(longest_delay_ms),
+    rest_ms: 1 + rng.below(longest_rest_ms),
+    chamber: Chamber.all.get(rng.below(Chamber.all.size + 1)),
   }
 }

@@ -1,6 +1,6 @@
 import random
 import ./cell { Chamber }
-import ./plain { PlainTissue }
+import ./plain { PlainTissue, any_cell }
 
 fn sheet(width: Size, height: Size, cell: Cell) -> Tissue {
   var tissue = Tissue.new(width, height)
@@ -102,13 +102,9 @@ test "nothing that's done to a cell cuts its rest short" {
   expect tissue.stimulate(spot)
 }
 
-fn any_cell(edit rng: random.Rng) -> Cell {
-  chamber: Chamber? = Chamber.all.get(rng.below(5))
-  if rng.below(20) == 0 {
-    return Cell { delay_ms: 1 + rng.below(31), rest_ms: 1 + rng.below(511), chamber }
-  }
-
-  Cell { delay_ms: 1 + rng.below(3), rest_ms: 1 + rng.below(12), chamber }
+// Quick cells make many waves, and the rest use every bit of the counters.
+fn mostly_quick_cell(edit rng: random.Rng) -> Cell {
+  if rng.below(20) == 0 { any_cell(edit rng, 31, 511) } else { any_cell(edit rng, 3, 12) }
 }
 
 test "the tissue agrees with a plain model while it's redrawn and blocked" (seed: u32) {
@@ -122,7 +118,7 @@ test "the tissue agrees with a plain model while it's redrawn and blocked" (seed
   }
 
   for spot in spots {
-    cell = any_cell(edit rng)
+    cell = mostly_quick_cell(edit rng)
     tissue.draw(spot, cell)
     model.draw(spot, cell)
   }
@@ -131,7 +127,7 @@ test "the tissue agrees with a plain model while it's redrawn and blocked" (seed
     chosen = spots[rng.below(spots.size)]
     match rng.below(4) {
       0 => {
-        cell: Cell? = if rng.below(4) == 0 { none } else { any_cell(edit rng) }
+        cell: Cell? = if rng.below(4) == 0 { none } else { mostly_quick_cell(edit rng) }
         tissue.draw(chosen, cell)
         model.draw(chosen, cell)
       }

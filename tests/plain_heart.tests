@@ -1,7 +1,7 @@
 // A whole Heart against a slow model of it, while every call is made at random.
-import glowheart { Cell, Chamber, Heard, Heart, Leads, Mark, Note, Settings, Spot, spots_of }
+import glowheart { Cell, Heard, Heart, Leads, Mark, Note, Settings, Spot, spots_of }
 import random
-import ../src/plain { PlainTissue }
+import ../src/plain { PlainTissue, any_cell }
 import ../src/plain_pacer { PlainPacer, any_settings, beat_ms }
 
 data PlainHeart {
@@ -57,18 +57,18 @@ fn pace(edit pacer: PlainPacer, leads: Leads, edit tissue: PlainTissue) -> List<
 }
 
 // These lie across the corner where four tiles meet.
-const square = spots_of("###\n###\n###", '#').map(spot => Spot { x: spot.x + 62, y: spot.y + 7 })
+const corner = spots_of("###\n###\n###", '#').map(spot => Spot { x: spot.x + 62, y: spot.y + 7 })
 
-fn any_spot(edit rng: random.Rng) -> Spot { square[rng.below(square.size)] }
+fn any_spot(edit rng: random.Rng) -> Spot { corner[rng.below(corner.size)] }
 
-fn any_cell(edit rng: random.Rng) -> Cell {
-  longest_rest = if rng.below(4) == 0 { 150 } else { 25 }
-  chamber: Chamber? = Chamber.all.get(rng.below(5))
-  Cell { delay_ms: 1 + rng.below(6), rest_ms: 1 + rng.below(longest_rest), chamber }
+// One in four may rest for longer than the pacer's beat.
+fn corner_cell(edit rng: random.Rng) -> Cell {
+  longest_rest_ms = if rng.below(4) == 0 { 150 } else { 25 }
+  any_cell(edit rng, 6, longest_rest_ms)
 }
 
-// Makes one call on both.
-fn meddle(edit heart: Heart, edit model: PlainHeart, edit rng: random.Rng) {
+// Makes the same call on both.
+fn make_any_call(edit heart: Heart, edit model: PlainHeart, edit rng: random.Rng) {
   spot = any_spot(edit rng)
   spots = List.filled_by(rng.below(3), _ => any_spot(edit rng))
   match rng.below(19) {
@@ -87,7 +87,7 @@ fn meddle(edit heart: Heart, edit model: PlainHeart, edit rng: random.Rng) {
       for erased in spots { model.tissue.draw(erased, none) }
     }
     4..=6 => {
-      cell = any_cell(edit rng)
+      cell = corner_cell(edit rng)
       heart.draw(spots, cell)
       for drawn in spots { model.tissue.draw(drawn, cell) }
     }
@@ -141,14 +141,14 @@ fn start_pacer(edit heart: Heart, edit model: PlainHeart, leads: Leads, settings
 
 test "a heart's marks, cells and lamps agree with a plain model" (seed: u32) {
   var rng = random.new(seed), heart = Heart.new(65, 10), model = PlainHeart {}
-  for spot in square {
-    cell = any_cell(edit rng)
+  for spot in corner {
+    cell = corner_cell(edit rng)
     heart.draw([spot], cell)
     model.tissue.draw(spot, cell)
   }
 
   for _ in 0..120 {
-    meddle(edit heart, edit model, edit rng)
+    make_any_call(edit heart, edit model, edit rng)
     ms = rng.below(25)
     var marks = List<Mark>()
     for _ in 0..ms { marks.append(model.tick()) }
@@ -159,7 +159,7 @@ test "a heart's marks, cells and lamps agree with a plain model" (seed: u32) {
       == model.implant.map(implant => implant.0.racing_since is not none)
 
     frame = heart.frame()
-    for spot in square {
+    for spot in corner {
       expect heart.phase(spot) == model.tissue.phase(spot)
       expect Int(frame.brightness_at(spot)) == model.tissue.brightness(spot)
     }

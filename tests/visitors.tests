@@ -1,6 +1,9 @@
-// The rules in NOTES.md, checked from outside while visitors press every button at random.
+// Some of the rules in NOTES.md, checked from outside while visitors draw, erase, block and touch
+// cells and set nodes at random. The pacer's settings never change here, as they do in
+// plain_heart.tests.
 import glowheart { Cell, Event, Heard, Heart, Leads, Settings, Spot, spots_of }
 import random
+import ../src/plain { any_cell }
 import ../src/plain_pacer { PlainPacer }
 import ./reading { times }
 
@@ -16,20 +19,20 @@ fn meddle(edit heart: Heart, edit rng: random.Rng) {
     0 => heart.block([spot])
     1 | 2 => heart.unblock([spot])
     3 => heart.erase([spot])
-    4 | 5 => heart.draw([spot], any_cell(edit rng))
+    4 | 5 => heart.draw([spot], ventricle_cell(edit rng))
     6 => heart.touch(spot)
     7 => heart.set_node(spot, 500 + rng.below(3000))
     else => heart.remove_node(spot)
   }
 }
 
-fn any_cell(edit rng: random.Rng) -> Cell {
-  Cell { delay_ms: 1 + rng.below(6), rest_ms: 1 + rng.below(40), chamber: :left_ventricle }
+fn ventricle_cell(edit rng: random.Rng) -> Cell {
+  Cell { ..any_cell(edit rng, 6, 40), chamber: :left_ventricle }
 }
 
 fn any_heart(edit rng: random.Rng) -> Heart {
   var heart = Heart.new(3, 3)
-  for spot in square { heart.draw([spot], any_cell(edit rng)) }
+  for spot in square { heart.draw([spot], ventricle_cell(edit rng)) }
   heart.start_pacer(leads, settings)
   heart
 }
