@@ -89,6 +89,16 @@ test "a node keeps beating while its rate is set again and again" {
   expect times == [100, 200]
 }
 
+test "a faster rate cuts a node's running wait only if that's longer than a whole new beat" {
+  (set_at, fired_at) = each((100, [400, 700]), (900, [1000, 1300]))
+  var heart = Heart.new(1, 1)
+  heart.draw([left_end], quick)
+  heart.set_node(left_end, 60)
+  expect firing_times(edit heart, left_end, set_at) == []
+  heart.set_node(left_end, 200)
+  expect firing_times(edit heart, left_end, 600) == fired_at
+}
+
 test "a spot that's off the grid is refused, and nothing changes" {
   var heart = strand()
   spot = each(Spot { x: 5, y: 0 }, Spot { x: 0, y: 1 }, Spot { x: -1, y: 0 }, Spot { x: 0, y: -1 })
@@ -177,6 +187,25 @@ test "bad settings or leads leave the old pacer running" {
   expect heart.start_pacer(ends, Settings { max_rate: 30 }) fails BadSettings.max_rate_too_low
   expect heart.start_pacer(Leads { atrium: middle, ventricle: middle }) fails LeadsTogether {}
   expect heart.pacer()?.ventricle_wait == 1060
+}
+
+test "a refusal says why, and gives the first of several reasons" {
+  var heart = strand(), reasons = List<Text>()
+  heart.touch(Spot { x: 5, y: 0 }) catch error { reasons.push("{error}") }
+  for (leads, settings) in [
+    (ends, Settings { effort: 101 }),
+    (Leads { atrium: middle, ventricle: middle }, Settings { effort: 101 }),
+    (ends, Settings { max_rate: 60, av_delay_ms: 0, racing_rate: 50 }),
+  ] {
+    heart.start_pacer(leads, settings) catch error { reasons.push("{error}") }
+  }
+
+  expect reasons == [
+    "(5, 0) is off the grid",
+    "effort must be from 0 to 100",
+    "the pacer's two leads must be on different spots",
+    "max_rate must be above base_rate",
+  ]
 }
 
 test "a chamber squeezes smoothly while its cells are busy, and then relaxes" {

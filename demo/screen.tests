@@ -19,6 +19,18 @@ test "the bars fit beside the heart in every millisecond" {
   }
 }
 
+test "effort shortens the bars of the waits, and leaves their scale alone" {
+  (settings, blocks) = each(
+    (Settings {}, [22, 25]),
+    (Settings { effort: 40 }, [13, 17]),
+    (Settings { mode: :ddi, effort: 40 }, [10, 13]),
+  )
+  var heart = sample.heart()
+  heart.start_pacer(sample.leads, settings)
+  strip = heart.advance(0)
+  expect instruments(heart, strip)[5..7].map(row => row.count("█")) == blocks
+}
+
 test "the panel shows the mode, a race and a lead that isn't paced" {
   (mode, shown) = each(
     (Mode.ddd, "mode DDD | atrium's wait | ventricle's wait"),

@@ -172,6 +172,17 @@ test "the holds and the echo time go by new settings at once" {
   expect (pacer.atrium_hold, pacer.ventricle_hold, pacer.echo_left) == (250, 200, 100)
 }
 
+test "a pacer shows the lengths of its beats, and new settings change them at once" {
+  var pacer = Pacer.new(Settings { base_rate: 70, max_rate: 130, effort: 25 })
+  expect (pacer.slowest_ms, pacer.fastest_ms, pacer.working_ms) == (858, 462, 632)
+  expect pacer.atrium_wait == 632 and pacer.ventricle_wait == 792
+
+  for _ in 0..100 { _ = pacer.tick(Heard { atrium: false, ventricle: false }) }
+  pacer.set(Settings { base_rate: 50, max_rate: 90, effort: 100 })
+  expect (pacer.slowest_ms, pacer.fastest_ms, pacer.working_ms) == (1200, 667, 667)
+  expect pacer.atrium_wait == 567 and pacer.ventricle_wait == 727
+}
+
 test "settings that contradict each other are refused" {
   expect Pacer.new(Settings { base_rate: 120 }) fails :max_rate_too_low
   expect Pacer.new(Settings { av_delay_ms: each(0, Int.min_value()) }) fails :av_delay_too_short

@@ -2,7 +2,7 @@
 import glowheart { BadSettings, Mode, Settings }
 import ../sample
 import ./hearts { blocked_heart, fluttering_heart, still_heart, watchful, without_sinus_node }
-import ./reading { labels, listed, outline, story }
+import ./reading { counted, labels, listed, outline, settled_minute, story, times }
 
 type Effort = Int where 0 <= it <= 100
 
@@ -51,6 +51,24 @@ test "the working beat leaves room for the AV delay and the echo time" {
     each((75, "AP 445, VP 605, AP 890, VP 1050"), (100, "AP 441, VP 601, AP 882, VP 1042"))
   var heart = still_heart(Settings { max_rate: 200, effort })
   expect story(edit heart, 1100) == "block 1, on 1, {marks}"
+}
+
+// ---- A fast atrium
+
+test "the base rate plus the effort isn't a floor for the ventricle when the atrium is fast" {
+  (sinus_rate, minute) = each((72, "120 AP, 120 VP"), (130, "43 AE, 87 AS, 87 VP"))
+  var heart = blocked_heart(Settings { effort: 60 })
+  heart.set_node(sample.sinus_node, sinus_rate)
+  expect counted(settled_minute(edit heart)) == minute
+}
+
+test "in DDI, effort can start pulses in an atrium that's already faster" {
+  (effort, atrium_pulses, ventricle_pulses) = each((0, 0, 60), (10, 35, 70))
+  var heart = blocked_heart(Settings { mode: :ddi, effort })
+  heart.set_node(sample.sinus_node, 100)
+  minute = settled_minute(edit heart)
+  expect times(minute, [:atrium_paced]).size == atrium_pulses
+  expect times(minute, [:ventricle_paced]).size == ventricle_pulses
 }
 
 // ---- A change of effort

@@ -2,7 +2,7 @@
 import glowheart { BadSettings, Heart, Settings }
 import ../sample
 import ./hearts { fluttering_heart, is_racing, watchful }
-import ./reading { outline, story }
+import ./reading { counted, outline, settled_minute, story }
 
 const watchful_vvi = Settings { ..watchful, mode: :vvi }
 const easing_down = "VP 572, race 812, VP 1172, VP 1772, VP 2472, VP 3272, VP 4172"
@@ -71,6 +71,15 @@ test "a race eases the ventricle down to the base rate, until the atrium calms" 
   expect is_racing(heart)
   expect story(edit heart, 12_000) == "AS 10538, calm 10538, VP 10698, AS 11372, VP 11532"
   expect not is_racing(heart)
+}
+
+test "a race eases only the pacer's pulses, so an open AV node lets the ventricles race" {
+  var heart = sample.heart()
+  heart.start_pacer(sample.leads, watchful)
+  heart.set_node(sample.sinus_node, 200)
+  expect outline(edit heart, 1212) == "race 1212"
+  expect counted(settled_minute(edit heart)) == "200 AE, 200 VS"
+  expect is_racing(heart)
 }
 
 test "a race carries on while a knob keeps sending the settings" {

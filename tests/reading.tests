@@ -21,6 +21,19 @@ pub fn labels(strip: Strip) -> List<Str> {
   Set.of(strip.marks.map(mark => mark.note.label)).keys().sorted()
 }
 
+// Says how many of each label a strip has, as in "72 AS, 72 VS".
+pub fn counted(strip: Strip) -> Text {
+  labels(strip)
+    .map(label => "{strip.marks.count(mark => mark.note.label == label)} {label}")
+    .join(", ")
+}
+
+// Runs the heart up to 10,000, and returns the strip for the minute after that.
+pub fn settled_minute(edit heart: Heart) -> Strip {
+  _ = heart.advance(10_000 - heart.now_ms)
+  heart.advance(60_000)
+}
+
 pub fn times(strip: Strip, notes: [Note]) -> List<Int> {
   strip.marks.filter(mark => notes.has(mark.note)).map(mark => mark.at_ms)
 }

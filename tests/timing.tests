@@ -3,7 +3,7 @@
 import glowheart { Note, Settings }
 import ../sample
 import ./hearts { blocked_heart, without_sinus_node }
-import ./reading { labels, story, times }
+import ./reading { counted, labels, settled_minute, story, times }
 
 // These are above the escape node's rate, and below the usual maximum.
 type PacedRate = Int where 40 <= it < 120
@@ -50,6 +50,19 @@ test "no touch leaves a paced heart beating backward" (base_rate: PacedRate, at:
   expect labels(heart.advance(2000)) == ["AP", "VS"]
 }
 
+test "a short echo time lets one touch start an endless loop" {
+  (echo_ms, marks, minute) = each(
+    (150, "AS 1552, VP 1901, AS 2052, VP 2401", "120 AS, 120 VP"),
+    (151, "AE 1552, AP 2241, VS 2391", "72 AS, 72 VS"),
+  )
+  var heart = sample.heart()
+  heart.start_pacer(sample.leads, Settings { echo_ms })
+  _ = heart.advance(1400)
+  heart.touch(sample.leads.ventricle)
+  expect story(edit heart, 2401) == "touch 1401, VS 1401, {marks}"
+  expect counted(settled_minute(edit heart)) == minute
+}
+
 test "DDD follows the atrium only while a beat is longer than the AV delay and the echo time" {
   (sinus_rate, echo_ms, counts) = each(
     (136, 280, [136, 0, 135]),  // The last beat is followed just after the minute ends.
@@ -60,8 +73,7 @@ test "DDD follows the atrium only while a beat is longer than the AV delay and t
   )
   var heart = blocked_heart(Settings { max_rate: 180, echo_ms })
   heart.set_node(sample.sinus_node, sinus_rate)
-  _ = heart.advance(10_000)
-  marks = heart.advance(60_000).marks
+  marks = settled_minute(edit heart).marks
   notes: [Note] = [:atrium_sensed, :atrium_echo, :ventricle_paced]
   expect notes.map(note => marks.count(mark => mark.note == note)) == counts
 }
