@@ -58,6 +58,51 @@ BadSettings is Shown {
   }
 }
 
+// Settings, and the lengths of the beats that they give.
+data Timing { settings: Settings, slowest_ms: Int, fastest_ms: Int, working_ms: Int }
+
+spec fn Timing.is_valid(self) -> Bool {
+  @slowest_ms == interval_ms(@settings.base_rate)
+    and @fastest_ms == interval_ms(@settings.max_rate)
+    and 1 <= @fastest_ms <= @working_ms <= @slowest_ms
+    and @settings.base_rate < @settings.max_rate
+    and (if @settings.racing_rate is some(rate) { rate > @settings.max_rate })
+    and @settings.av_delay_ms >= 1
+    and @settings.echo_ms >= 0
+    and @settings.av_delay_ms + @settings.echo_ms < @slowest_ms
+    and 0 <= @settings.effort <= max_effort
+    and @working_ms == working_beat_ms(@settings)
+}
+
+// Checks the settings, and works out their beats.
+fn Timing.new(settings: Settings) -> Timing fails BadSettings {
+  slowest_ms = interval_ms(settings.base_rate)
+  if settings.max_rate <= settings.base_rate { fail :max_rate_too_low }
+  if settings.av_delay_ms < 1 { fail :av_delay_too_short }
+  if settings.echo_ms < 0 { fail :negative_echo }
+  if settings.echo_ms >= slowest_ms - settings.av_delay_ms { fail :waits_too_long }
+  if settings.racing_rate is some(rate) and rate <= settings.max_rate { fail :racing_rate_too_low }
+  if not (0 <= settings.effort <= max_effort) { fail :effort_out_of_range }
+
+  fastest_ms = interval_ms(settings.max_rate)
+  Timing { settings, slowest_ms, fastest_ms, working_ms: working_beat_ms(settings) }
+}
+
+// One beat at the base rate plus the effort, but no shorter than one at the maximum rate, and long
+// enough for the AV delay and the echo time.
+fn working_beat_ms(settings: Settings) -> Int {
+  rate = settings.base_rate + settings.effort  // This may be too high for a Rate.
+  shortest_ms = max(interval_ms(settings.max_rate), settings.av_delay_ms + settings.echo_ms + 1)
+  max(minute_ms.ceil_div(rate), shortest_ms)
+}
+
+// The time from one beat to the next. It's rounded up, so that the rate is never exceeded.
+pub fn interval_ms(rate: Rate) -> Int {
+  claim (result - 1) * rate < 60_000 <= result * rate
+
+  minute_ms.ceil_div(rate)
+}
+
 // Whether each lead's cell fired, in one millisecond.
 pub data Heard { atrium: Bool, ventricle: Bool }
 
@@ -110,13 +155,13 @@ pub type Pacer {
   ages: Ages,
   rhythm: Rhythm,
 }
-  claim are_valid(@settings, @slowest_ms, @fastest_ms, @working_ms)
+  claim @timing().is_valid()
   claim if @settings.effort == 0 { @working_ms == @slowest_ms }
   // The countdowns depend on nothing but the settings and the beats.
   claim @atrium_hold == max(@fastest_ms - @ages.atrium_or_echo, 0)
   claim @ventricle_hold == max(@fastest_ms - @ages.ventricle, 0)
   claim @echo_left == max(@settings.echo_ms - @ages.ventricle, 0)
-  claim (@atrium_wait, @ventricle_wait) == @ages.waits(@settings, @working_ms, @fastest_ms, @rhythm)
+  claim (@atrium_wait, @ventricle_wait) == @ages.waits(@timing(), @rhythm)
   claim (@atrium_wait is none) == (@settings.mode == :vvi)
   claim (@ventricle_wait is none) == (@settings.mode == :aai)
   // No wait ends before its lead's hold does, and a display can be scaled to the longest.
@@ -130,17 +175,14 @@ pub type Pacer {
     max(1, @ventricle_hold) <= wait <= @working_ms + @settings.av_delay_ms
   }
 
-spec fn are_valid(settings: Settings, slowest_ms: Int, fastest_ms: Int, working_ms: Int) -> Bool {
-  slowest_ms == interval_ms(settings.base_rate)
-    and fastest_ms == interval_ms(settings.max_rate)
-    and 1 <= fastest_ms <= working_ms <= slowest_ms
-    and settings.base_rate < settings.max_rate
-    and (if settings.racing_rate is some(rate) { rate > settings.max_rate })
-    and settings.av_delay_ms >= 1
-    and settings.echo_ms >= 0
-    and settings.av_delay_ms + settings.echo_ms < slowest_ms
-    and 0 <= settings.effort <= max_effort
-    and working_ms == working_beat_ms(settings)
+// Callers read these as a Pacer's own fields, so it can't keep them in a Timing.
+fn Pacer.timing(self) -> Timing {
+  Timing {
+    settings: @settings,
+    slowest_ms: @slowest_ms,
+    fastest_ms: @fastest_ms,
+    working_ms: @working_ms,
+  }
 }
 
 // These let proved.stet tie the ages and the rhythm to a run's beats.
@@ -159,24 +201,7 @@ pub fn Pacer.new(settings: Settings) -> Pacer fails BadSettings {
       and if settings.racing_rate is some(rate) { rate > settings.max_rate })
   claim if succeeds { not result.is_racing() }
 
-  slowest_ms = interval_ms(settings.base_rate)
-  if settings.max_rate <= settings.base_rate { fail :max_rate_too_low }
-  if settings.av_delay_ms < 1 { fail :av_delay_too_short }
-  if settings.echo_ms < 0 { fail :negative_echo }
-  if settings.echo_ms >= slowest_ms - settings.av_delay_ms { fail :waits_too_long }
-  if settings.racing_rate is some(rate) and rate <= settings.max_rate { fail :racing_rate_too_low }
-  if not (0 <= settings.effort <= max_effort) { fail :effort_out_of_range }
-
-  fastest_ms = interval_ms(settings.max_rate)
-  timed(settings, slowest_ms, fastest_ms, working_beat_ms(settings), Ages {}, Rhythm {})
-}
-
-// One beat at the base rate plus the effort, but no shorter than one at the maximum rate, and long
-// enough for the AV delay and the echo time.
-fn working_beat_ms(settings: Settings) -> Int {
-  rate = settings.base_rate + settings.effort  // This may be too high for a Rate.
-  shortest_ms = max(interval_ms(settings.max_rate), settings.av_delay_ms + settings.echo_ms + 1)
-  max(minute_ms.ceil_div(rate), shortest_ms)
+  timed(Timing.new(settings), Ages {}, Rhythm {})
 }
 
 // Changes the settings from the next millisecond. The waits still count from the same beats, and
@@ -189,25 +214,18 @@ pub fn Pacer.set(edit self, settings: Settings) fails BadSettings {
 
   claim if fails or settings == old @settings { self == old self }
 
-  checked = Pacer.new(settings)
-  self = timed(settings, checked.slowest_ms, checked.fastest_ms, checked.working_ms, @ages, @rhythm)
+  self = timed(Timing.new(settings), @ages, @rhythm)
 }
 
 // Says whether a race is on.
 pub fn Pacer.is_racing(self) -> Bool { @rhythm.is_racing }
 
 // Works out every countdown from the beats so far.
-inline fn timed(
-  settings: Settings,
-  slowest_ms: Int,
-  fastest_ms: Int,
-  working_ms: Int,
-  ages: Ages,
-  rhythm: Rhythm,
-) -> Pacer {
-  proved require are_valid(settings, slowest_ms, fastest_ms, working_ms)
+inline fn timed(timing: Timing, ages: Ages, rhythm: Rhythm) -> Pacer {
+  proved require timing.is_valid()
 
-  (atrium_wait, ventricle_wait) = ages.waits(settings, working_ms, fastest_ms, rhythm)
+  Timing { settings, slowest_ms, fastest_ms, working_ms } = timing
+  (atrium_wait, ventricle_wait) = ages.waits(timing, rhythm)
   Pacer {
     settings,
     slowest_ms,
@@ -225,13 +243,9 @@ inline fn timed(
 
 // Returns the atrium's wait and the ventricle's. A pulse that new settings have made overdue is due
 // in the next millisecond.
-fn Ages.waits(
-  self,
-  settings: Settings,
-  working_ms: Int,
-  fastest_ms: Int,
-  rhythm: Rhythm,
-) -> (Int?, Int?) {
+fn Ages.waits(self, timing: Timing, rhythm: Rhythm) -> (Int?, Int?) {
+  Timing { settings, fastest_ms, working_ms, .. } = timing
+
   // The ventricle's pulse is held back until this long after its last beat.
   hold_ms = match settings.mode {
     :ddd if rhythm.is_racing => fastest_ms + min(rhythm.eased_ms, working_ms - fastest_ms)
@@ -254,13 +268,6 @@ fn Ages.waits(
     first = max(after_ventricle_ms - @ventricle, atrium_soonest)
     (first, max(first + av_delay_ms, ventricle_soonest))
   }
-}
-
-// The time from one beat to the next. It's rounded up, so that the rate is never exceeded.
-pub fn interval_ms(rate: Rate) -> Int {
-  claim (result - 1) * rate < 60_000 <= result * rate
-
-  minute_ms.ceil_div(rate)
 }
 
 // Moves on by one millisecond. A beat that's heard just as a wait runs out is in time.
@@ -303,7 +310,7 @@ pub fn Pacer.tick(edit self, heard: Heard) -> Response {
     response.turn = :calm
   }
 
-  self = timed(@settings, @slowest_ms, @fastest_ms, @working_ms, @ages.after(response), rhythm)
+  self = timed(@timing(), @ages.after(response), rhythm)
   response
 }
 
