@@ -2,15 +2,6 @@
 
 pub const minute_ms = 60_000
 
-// This many quick beats in a row begin a race, and as many that aren't quick end it.
-const beats_to_turn = 4
-
-// A race also ends once the atrium has been silent for this many beats at the base rate.
-const silent_beats_to_calm = 4
-
-// In a race, each beat of the ventricle holds its next pulse back this much longer.
-const easing_ms = 100
-
 const max_effort = 100
 
 // Beats a minute. The fastest is one for each tick of the clock.
@@ -126,17 +117,6 @@ pub type Ages {
   claim @ventricle >= 0 and @atrium >= @atrium_or_echo >= 0
   claim if @unanswered is some(age) { @atrium <= age < @ventricle } else { @ventricle <= @atrium }
 
-// What the pacer has made of the atrium's beats so far.
-pub type Rhythm {
-  pub readonly is_racing: Bool = false,
-  // How many beats in a row have been quick or, in a race, haven't.
-  pub readonly streak: Int = 0,
-  // What the ventricle's beats in this race add to its hold. It keeps growing once the hold is at
-  // its longest, since new settings may allow a longer one.
-  pub readonly eased_ms: Int = 0,
-}
-  claim 0 <= @streak < beats_to_turn and @eased_ms >= 0
-
 pub type Pacer {
   pub readonly settings: Settings,
   // One beat at the base rate, and one at the maximum rate.
@@ -248,8 +228,7 @@ fn Ages.waits(self, timing: Timing, rhythm: Rhythm) -> (Int?, Int?) {
 
   // The ventricle's pulse is held back until this long after its last beat.
   hold_ms = match settings.mode {
-    :ddd if rhythm.is_racing => fastest_ms + min(rhythm.eased_ms, working_ms - fastest_ms)
-    :ddd => fastest_ms
+    :ddd => rhythm.ddd_hold_ms(timing)
     :ddi => working_ms
     :vvi => return (none, max(working_ms - @ventricle, 1))
     :aai => return (max(working_ms - @atrium_or_echo, 1), none)
@@ -297,19 +276,8 @@ pub fn Pacer.tick(edit self, heard: Heard) -> Response {
     response.ventricle = :paced
   }
 
-  // The ventricle goes first, so that a race doesn't count a beat in the millisecond that it
-  // begins.
   var rhythm = copy @rhythm
-  if rhythm.is_racing and response.ventricle is not none { rhythm.eased_ms += easing_ms }
-  silence_ms = @ages.atrium_or_echo + 1
-  if response.atrium is not none {
-    is_quick = @settings.racing_rate is some(rate) and silence_ms < interval_ms(rate)
-    response.turn = rhythm.count_atrium_beat(is_quick)
-  } else if rhythm.is_racing and silence_ms >= silent_beats_to_calm * @slowest_ms {
-    rhythm = Rhythm {}
-    response.turn = :calm
-  }
-
+  response.turn = rhythm.tick(response, @ages.atrium_or_echo + 1, @timing())
   self = timed(@timing(), @ages.after(response), rhythm)
   response
 }
@@ -338,10 +306,68 @@ fn Ages.after(self, response: Response) -> Ages {
   }
 }
 
-fn Rhythm.count_atrium_beat(edit self, is_quick: Bool) -> Turn? {
-  @streak = if is_quick == @is_racing { 0 } else { @streak + 1 }
-  if @streak < beats_to_turn { return none }
+// ---- Races
 
-  self = Rhythm { is_racing: is_quick }
-  if is_quick { :race } else { :calm }
+// This many quick beats in a row begin a race, and as many that aren't quick end it.
+const beats_to_turn = 4
+
+// A race also ends once the atrium has been silent for this many beats at the base rate.
+const silent_beats_to_calm = 4
+
+// In a race, each beat of the ventricle holds its next pulse back this much longer.
+const easing_ms = 100
+
+// What the pacer has made of the atrium's beats so far.
+pub type Rhythm {
+  pub readonly is_racing: Bool = false,
+  // How many beats in a row have been quick or, in a race, haven't.
+  pub readonly streak: Int = 0,
+  // What the ventricle's beats in this race add to its hold. It keeps growing once the hold is at
+  // its longest, since new settings may allow a longer one.
+  pub readonly eased_ms: Int = 0,
+}
+  claim 0 <= @streak < beats_to_turn and @eased_ms >= 0
+
+// Moves on by the millisecond that gave this response. `gap_ms` is the time since the atrium's last
+// beat before it.
+fn Rhythm.tick(edit self, response: Response, gap_ms: Int, timing: Timing) -> Turn? {
+  // The ventricle goes first, so that a race doesn't count a beat in the millisecond that it
+  // begins.
+  if @is_racing and response.ventricle is not none { @eased_ms += easing_ms }
+
+  if response.atrium is none {
+    @count_silence(gap_ms, timing)
+  } else {
+    @count_atrium_beat(gap_ms, timing)
+  }
+}
+
+fn Rhythm.count_atrium_beat(edit self, gap_ms: Int, timing: Timing) -> Turn? {
+  is_quick = timing.settings.racing_rate is some(rate) and gap_ms < interval_ms(rate)
+
+  // Quick beats lead into a race, and the others lead out of one. They have to come in a row, so a
+  // beat of the wrong kind starts the count again.
+  leads_to_turn = if @is_racing { not is_quick } else { is_quick }
+  streak = if leads_to_turn { @streak + 1 } else { 0 }
+  if streak == beats_to_turn { return @turn() }
+
+  @streak = streak
+  none
+}
+
+fn Rhythm.count_silence(edit self, gap_ms: Int, timing: Timing) -> Turn? {
+  if @is_racing and gap_ms >= silent_beats_to_calm * timing.slowest_ms { @turn() } else { none }
+}
+
+// Begins a race or ends the one that's on. Either way, both counts start again.
+fn Rhythm.turn(edit self) -> Turn {
+  self = Rhythm { is_racing: not @is_racing }
+  if @is_racing { :race } else { :calm }
+}
+
+// How long after its last beat DDD holds the ventricle's pulse back. A race eases this from one
+// beat at the maximum rate to the working beat.
+fn Rhythm.ddd_hold_ms(self, timing: Timing) -> Int {
+  if not @is_racing { return timing.fastest_ms }
+  timing.fastest_ms + min(@eased_ms, timing.working_ms - timing.fastest_ms)
 }
