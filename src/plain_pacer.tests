@@ -61,7 +61,7 @@ fn PlainPacer.atrium_event(self, heard: Heard) -> Event? {
 
   if @settings.mode == :vvi { return none }
   if @settings.mode == :aai {
-    return if @is_a_beat_since(@atrium) and @is_slow_enough(@atrium) { :paced } else { none }
+    return if @is_a_beat_since(@atrium) { :paced } else { none }
   }
 
   has_beaten = @atrium.any(beat => beat.at > start and beat.event != :echo)
@@ -78,7 +78,7 @@ fn PlainPacer.ventricle_event(self, heard: Heard) -> Event? {
   if heard.ventricle { return :sensed }
   if @settings.mode == :aai { return none }
   if @settings.mode == :vvi {
-    return if @is_a_beat_since(@ventricle) and @is_slow_enough(@ventricle) { :paced } else { none }
+    return if @is_a_beat_since(@ventricle) { :paced } else { none }
   }
 
   if @settings.mode == :ddi and not @is_a_beat_since(@ventricle) { return none }

@@ -56,7 +56,6 @@ spec fn atrium_is_due(run: [Response], now: Int, settings: Settings) -> Bool {
   match settings.mode {
     :vvi => false
     :aai => atrium_has_waited(run, now, working_ms)
-      and atrium_has_waited(run, now, beat_ms(settings.max_rate))
     // The three waits have run out, and the ventricle has answered the atrium's last beat.
     :ddd | :ddi => ventricle_has_waited(run, now, working_ms - settings.av_delay_ms)
       and atrium_has_waited(run, now, beat_ms(settings.max_rate))
@@ -74,7 +73,6 @@ spec fn ventricle_is_due(run: [Response], now: Int, settings: Settings) -> Bool 
   match settings.mode {
     :aai => false
     :vvi => ventricle_has_waited(run, now, working_ms)
-      and ventricle_has_waited(run, now, beat_ms(settings.max_rate))
     :ddi => may_follow(run, now, settings) and ventricle_has_waited(run, now, working_ms)
     :ddd => may_follow(run, now, settings)
       and if beats_in_race(run[..now]) is some(beats) {
