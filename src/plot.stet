@@ -1,5 +1,5 @@
 // Draws a strip as text. The line is made of Braille characters, which have 2 by 4 dots each.
-import ./strip { Note, Source, Strip }
+import ./strip { Mark, Note, Source, Strip }
 
 // The scale always covers these levels, so that strips can be compared, and grows to fit others.
 const usual_lowest = -400
@@ -45,35 +45,53 @@ fn braille(row: [u8]) -> Text {
 
 // Each source has rows of its own, and usually needs only one.
 fn label_rows(strip: Strip, source: Source, columns: Extent) -> List<Text> {
-  var rows = List<Text>()
-
-  // For each column, the first row that may have room there. Rows only grow, so it never goes back.
-  var first_open = List.filled(columns, 0)
-
-  // For `touch` and `set`, whether the word is shown starting at each column, in whichever row.
-  var shown = Map<Note, List<Bool>>()
+  var shown = ShownLabels { columns }, packed = PackedLabels.new(columns)
   for mark in strip.marks {
     if mark.note.source != source { continue }
-    offset = mark.at_ms - strip.first_ms
-    if not (0 <= offset < strip.levels.size) { continue }  // A caller has marked some other time.
-
-    label = mark.note.label
-    column = max(min(offset * columns / strip.levels.size, columns - label.size), 0)
-
-    // A finger or the pedals can send hundreds of these a second, so a label stands for all those
-    // that would overlap it or run into it.
-    if mark.note is :touched | :pacer_set {
-      edit starts = shown.get_or_insert_by(mark.note, () => List.filled(columns, false))
-      near = starts[max(column - label.size, 0)..min(column + label.size + 1, columns)]
-      if near.has(true) { continue }
-      starts[column] = true
-    }
-
-    edit row = first_open[column]
-    while row < rows.size and rows[row].size >= column { row += 1 }
-    if row == rows.size { rows.push("") }
-    rows[row] += " ".repeat(column - rows[row].size) + label
+    column = label_column(mark, strip, columns) else continue
+    if mark.note.may_be_left_out and not shown.add_unless_crowded(mark.note, column) { continue }
+    packed.add(mark.note.label, column)
   }
 
-  rows
+  packed.rows
+}
+
+// A label starts under its moment, unless that would take it past the right edge. This is none if a
+// caller has marked a time that's outside the strip.
+inline fn label_column(mark: Mark, strip: Strip, columns: Extent) -> Size? {
+  offset = mark.at_ms - strip.first_ms
+  if not (0 <= offset < strip.levels.size) { return none }
+  max(min(offset * columns / strip.levels.size, columns - mark.note.label.size), 0)
+}
+
+// For each note that may be left out, whether its label starts at each column, in whichever row.
+type ShownLabels { columns: Extent, starts: Map<Note, List<Bool>> = Map() }
+
+// Returns false if the label would overlap one of the same word or run into it, since that one then
+// stands for both.
+inline fn ShownLabels.add_unless_crowded(edit self, note: Note, column: Size) -> Bool {
+  (columns, width) = (@columns, note.label.size)
+  edit starts = @starts.get_or_insert_by(note, () => List.filled(columns, false))
+  if starts[max(column - width, 0)..min(column + width + 1, columns)].has(true) { return false }
+
+  starts[column] = true
+  true
+}
+
+type PackedLabels {
+  rows: List<Text> = [],
+  // For each column, the first row that may have room there. Rows only grow, so it never goes back.
+  first_open: List<Int>,
+}
+
+fn PackedLabels.new(columns: Extent) -> PackedLabels {
+  PackedLabels { first_open: List.filled(columns, 0) }
+}
+
+// Puts a label in the first row that has room for it and a space before it, or else in a new row.
+fn PackedLabels.add(edit self, label: Str, column: Size) {
+  edit row = @first_open[column]
+  while row < @rows.size and @rows[row].size >= column { row += 1 }
+  if row == @rows.size { @rows.push("") }
+  @rows[row] += " ".repeat(column - @rows[row].size) + label
 }

@@ -2,8 +2,9 @@
 
 pub type Source = atrium | ventricle | caller
 
-// A pulse is lost if the cell under its lead was busy, blocked or missing.
-pub table Note         | label: Str | source: Source {
+// A pulse is lost if the cell under its lead was busy, blocked or missing. A finger or the pedals
+// can make hundreds of marks a second, so a plot may leave out those labels where they crowd.
+pub table Note         | label: Str | source: Source | may_be_left_out: Bool = false {
   atrium_sensed        | "AS"       | :atrium
   atrium_echo          | "AE"       | :atrium
   atrium_paced         | "AP"       | :atrium
@@ -13,12 +14,12 @@ pub table Note         | label: Str | source: Source {
   ventricle_sensed     | "VS"       | :ventricle
   ventricle_paced      | "VP"       | :ventricle
   ventricle_pulse_lost | "VP?"      | :ventricle
-  touched              | "touch"    | :caller
+  touched              | "touch"    | :caller        | true
   blocked              | "block"    | :caller
   unblocked            | "open"     | :caller
   pacer_on             | "on"       | :caller
   pacer_off            | "off"      | :caller
-  pacer_set            | "set"      | :caller
+  pacer_set            | "set"      | :caller        | true
 }
 
 pub data Mark { at_ms: Int, note: Note }
