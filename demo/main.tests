@@ -7,20 +7,28 @@ test "the strips tell the story that their captions do" {
   var stdout = FakeStdout.new()
   with Console = edit stdout { print_strips() }
   printed = stdout.out.utf8_lossy()
-  scenes = printed.split_text("\n\n").map(scene => scene.cut('\n').1 else "")
-  labels = scenes.map(scene => {
-    ["AS", "AP", "VS", "VP"].filter(label => scene.contains(label)).join(" ")
-  })
-
-  expect labels[..7] == ["", "", "", "AS VP", "AS VP", "AP VP", "AS AP VS"]
-  expect labels[7..9] == ["AS AP VS", "AS VP"]
-  expect labels[12] == "AP VP"
+  parts = printed.split_text("\n\n")
+  plots = Map.of(Scene.all, scene => (scene, parts[Int(scene)].cut('\n').1 else ""))
+  for (scene, shown) in [
+    (Scene.healthy, ""),
+    (:one_branch, ""),
+    (:full_block, ""),
+    (:paced, "AS VP"),
+    (:racing, "AS VP"),
+    (:silent, "AP VP"),
+    (:recovered, "AS AP VS"),
+    (:aai, "AS AP VS"),
+    (:vvi, "AS VP"),
+    (:pedaling, "AP VP"),
+  ] {
+    expect ["AS", "AP", "VS", "VP"].filter(label => plots[scene].contains(label)).join(" ") == shown
+  }
 
   // A node that's switched on waits a whole beat, so the pacer supplies one more before it.
-  expect scenes[6].count("AP") == 1
+  expect plots[:recovered].count("AP") == 1
 
   // A node that's slowed finishes its running wait, so it's heard once more.
-  expect scenes[7].count("AS") == 1
+  expect plots[:aai].count("AS") == 1
 }
 
 test "a page fits the terminal at every stage of a beat" {

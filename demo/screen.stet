@@ -59,11 +59,8 @@ pub fn instruments(heart: Heart, strip: Strip) -> List<Text> {
   var rows =
     Chamber.all.map(chamber => bar(chamber.name.replace("_", " "), heart.squeeze(chamber), 1000))
   if heart.pacer() is some(pacer) {
+    longest_ms = longest_wait_ms(pacer)
     rows.push("{"mode".pad_end(name_width)}{status(pacer)}")
-
-    is_held_back = pacer.settings.mode == :ddi or pacer.is_racing()
-    longest_hold_ms = if is_held_back { pacer.slowest_ms } else { pacer.fastest_ms }
-    longest_ms = pacer.slowest_ms + max(pacer.settings.av_delay_ms, longest_hold_ms)
     rows.push(countdown("atrium's wait", pacer.atrium_wait, longest_ms))
     rows.push(countdown("ventricle's wait", pacer.ventricle_wait, longest_ms))
   } else {
@@ -72,6 +69,16 @@ pub fn instruments(heart: Heart, strip: Strip) -> List<Text> {
 
   // This leaves five rows for the plot's labels, and a race can need them all.
   rows + plot(strip, 50, 8)
+}
+
+// The wait that fills a bar. No wait is more than one working beat, plus the longer of the AV delay
+// and the ventricle's longest hold. This is that limit at an effort of 0, where the working beat is
+// the base rate's and is at its longest. If the scale went by the working beat itself, it would
+// shrink along with the waits, and a visitor who pedals would hardly see the bars get shorter.
+fn longest_wait_ms(pacer: Pacer) -> Int {
+  is_held_back = pacer.settings.mode == :ddi or pacer.is_racing()
+  longest_hold_ms = if is_held_back { pacer.slowest_ms } else { pacer.fastest_ms }
+  pacer.slowest_ms + max(pacer.settings.av_delay_ms, longest_hold_ms)
 }
 
 // The panel has no row to spare, so the effort shares the mode's, and a race then gets fewer words.
