@@ -1,20 +1,31 @@
 # glowheart
 
-A toy heart of light-up cells, as a Stet package. You draw cells that fire, pass on a pulse and then rest, and you can block pathways while it runs. A pacer listens at two points and supplies missing beats. You get back lamp frames, chamber movements and an annotated pulse strip, all on one clock that ticks each millisecond.
+glowheart is a toy heart of light-up cells, for programs that run a teaching exhibit. It's a package in the Stet language. Your program draws cells that fire, pass on a pulse and then rest, and it can block pathways while they run. A simulated pacemaker, the *pacer*, listens at two points and supplies missing beats. You get back the brightness of each lamp, the movement of each chamber and an annotated pulse strip, all on one clock that ticks each millisecond.
 
 **It's for illustration only.** It isn't a model of a real heart or of any real pacemaker.
 
-## See it
+The main rules are proved: a resting cell can't fire, and the pacer sends a pulse only when it's due and never above its maximum rate. [What's proved](#whats-proved) and [What's only tested](#whats-only-tested) say just how far that goes.
 
-    stet build demo/main.stet -o tmp/demo
-    tmp/demo            # a 156-second tour, for a color terminal of 100 by 24
-    tmp/demo --strips   # just the pulse strips
+## The sample heart
 
-## Use it
+The package comes with a heart that's ready to show, which `sample.heart()` returns. Like a real one, it has four chambers. A beat starts in the two upper ones, the *atria*, and a moment later the two lower ones, the *ventricles*, do the pumping. The wave of firing cells takes this way:
 
-Add this folder to your project with `stet add DIR exhibit/glowheart`. This program blocks the sample heart's AV node, and lets the pacer bridge the gap:
+1. It starts at the *sinus node* (`sample.sinus_node`), a cell in the right atrium that fires by itself 72 times a minute, and spreads over both atria.
+2. It passes slowly through the *AV node* (`sample.av_node`), which is the only way between the atria and the ventricles. AV stands for atrioventricular.
+3. It runs down two fast pathways, the *right and left bundle branches* (`sample.right_bundle` and `sample.left_bundle`), and spreads over the ventricles.
 
-```stet
+Just below the AV node is the *escape node* (`sample.escape_node`), a backup that fires by itself 32 times a minute if no wave reaches it. In the package's calls, a *node* is a cell that fires by itself, as the sinus node and the escape node do. Despite its name, the AV node is only a pathway.
+
+The pacer's two points are its *leads*, and `sample.leads` puts one in the right atrium and one in the right ventricle. Where this page says "the atrium" or "the ventricle", it means the cell under that lead. The pacer *senses* a beat when that cell fires without its help, and *paces* the cell by sending it a pulse.
+
+## Run a first program
+
+This program blocks the sample heart's AV node, and lets the pacer bridge the gap. You need `stet` on your PATH. Run these commands in an empty folder. They expect this package's folder to be at `../glowheart`, so change that path if it's somewhere else.
+
+```sh
+stet new . tool empty
+stet add ../glowheart exhibit/glowheart
+cat > src/main.stet <<'EOF'
 import exhibit/glowheart { plot }
 import exhibit/glowheart/sample
 
@@ -27,7 +38,12 @@ fn main() {
   for row in plot(strip, 60, 5) { Console.print(row) }
   Console.print("{heart.frame().brightness.size} lamps, squeeze {heart.squeeze(:left_ventricle)}")
 }
+EOF
+stet run
 ```
+
+The last command prints this:
+
 ```text
 
                       ⣴⡀                ⣶                 ⣶
@@ -41,7 +57,20 @@ on
 1880 lamps, squeeze 868
 ```
 
-This one draws its own cells, in a ring. A wave that can only start off one way chases its tail for good:
+The line is the pulse strip for those 2.8 seconds, and the labels below it are its *marks*. At each `AS` the pacer sensed a beat in the atrium, and at each `VP` it paced the ventricle, since the wave couldn't get there. `block` and `on` mark the program's own two calls. The last row says that a frame has 1880 lamps, and that the left ventricle has squeezed 868 thousandths of the way.
+
+## Watch the tour
+
+The tour shows the sample heart in thirteen scenes. It takes 156 seconds, and needs a color terminal of at least 100 by 24 characters. Run these commands in this package's own folder:
+
+    stet build demo/main.stet -o tmp/demo
+    tmp/demo
+
+To print just each scene's pulse strip, run `tmp/demo --strips`.
+
+## Draw your own cells
+
+This program draws a ring of cells. A wave that can only start off one way chases its tail for good. To run it, put it in src/main.stet in place of the first program, and run `stet run` again.
 
 ```stet
 import exhibit/glowheart { Cell, Heart, Spot, spots_of }
@@ -61,48 +90,56 @@ fn main() {
   _ = heart.advance(50)
   heart.unblock(gate)
   _ = heart.advance(60_000)
-  Console.print("{heart.frame().brightness[..5].map(b => Int(b))}")  // [81, 86, 255, 32, 32]
+  Console.print("{heart.frame().brightness[..5].map(b => Int(b))}")
 }
+```
+
+It prints the brightness of the top row's lamps, a minute later:
+
+```text
+[81, 86, 255, 32, 32]
 ```
 
 `spots_of(drawing, symbol)` takes each character, as a reader sees it, for one cell, even an emoji, a flag or a letter with an accent. One that's made of several code points counts as the first of them. So the symbol for ❤️ is `'\u{2764}'`, and a drawing can't tell 👍 from 👍🏽, 🇨🇭 from 🇨🇦, or `e` from an `e` whose accent is typed as a separate mark.
 
 | Call on a Heart | What it does |
 |-|-|
-| `draw(spots, cell)`, `erase(spots)` | A cell fires for 1 to 31 ms, passes the pulse to the four cells beside it, and rests for 1 to 511 ms. It may belong to one of the four chambers. |
-| `block(spots)`, `unblock(spots)` | Closes or opens a pathway. |
-| `touch(spot)` | Fires a cell in the next millisecond, if it's ready. |
-| `set_node(spot, rate)`, `remove_node(spot)` | Has a cell fire by itself, unless a faster wave keeps reaching it. |
-| `start_pacer(leads, settings)`, `stop_pacer()` | Switches the pacer, or changes its settings. `pacer()` shows its countdowns, and whether a race is on. |
-| `advance(ms)` | Runs the toy, and returns a Strip with a level for each millisecond and a list of marks. To scroll one, use its `extend` and `keep_last`. |
-| `frame()` | Returns a byte of brightness for each spot: 0 with no cell, 8 blocked, 32 ready, 255 firing, and from up to 191 down to 64 as it rests. |
-| `squeeze(chamber)` | Says how far a chamber has squeezed, from 0 to 1000. |
-| `phase(spot)` | Says what one cell is doing, and how long it has left. |
+| `draw(spots, cell)`, `erase(spots)` | These add and remove cells. A cell fires for 1 to 31 ms, passes the pulse to the four cells beside it, and rests for 1 to 511 ms. It may belong to one of the four chambers. |
+| `block(spots)`, `unblock(spots)` | These close and open a pathway. |
+| `touch(spot)` | This fires a cell in the next millisecond, if it's ready. |
+| `set_node(spot, rate)`, `remove_node(spot)` | These add and remove a node. Its cell fires by itself at that rate, unless a faster wave keeps reaching it. |
+| `start_pacer(leads, settings)`, `stop_pacer()` | These switch the pacer on and off, and the first also changes its settings. `pacer()` returns it, so that you can show its countdowns. |
+| `advance(ms)` | This runs the toy, and returns a Strip with a level for each millisecond and a list of marks. To scroll one, use its `extend` and `keep_last`. |
+| `frame()` | This returns a byte of brightness for each spot: 0 with no cell, 8 blocked, 32 ready, 255 firing, and from up to 191 down to 64 as it rests. |
+| `squeeze(chamber)` | This says how far a chamber has squeezed, from 0 to 1000. |
+| `phase(spot)` | This says what one cell is doing, and how long it has left. |
 
 A call with a spot that's off the grid, or with settings that contradict each other, fails and changes nothing. Only `phase` and `remove_node` accept any spot.
 
 ## The pacer
 
+`start_pacer` takes a `Settings` with these fields. Every rate is in beats a minute.
+
 | Setting | Default | Meaning |
 |-|-|-|
 | `base_rate` | 60 | A heart that doesn't beat by itself is paced at this rate, plus the effort. |
 | `max_rate` | 120 | A pulse is held back until one beat at this rate has passed since that lead's last beat, whatever the effort. |
-| `av_delay_ms` | 160 | After the atrium is sensed or paced, the ventricle has this long to follow before it's paced. |
-| `echo_ms` | 280 | For this long after the ventricle beats, a beat in the atrium is taken for an echo and isn't followed. |
-| `mode` | `:ddd` | Which leads are paced, and what they wait for: `:ddd`, `:ddi`, `:vvi` or `:aai`. |
+| `av_delay_ms` | 160 | This is the *AV delay*. After the atrium is sensed or paced, the ventricle has this long to follow before it's paced. |
+| `echo_ms` | 280 | This is the *echo time*. For this long after the ventricle beats, a beat in the atrium is taken for an *echo*, which is that wave running backward, and isn't followed. |
+| `mode` | `:ddd` | The mode says which leads are paced, and what they wait for. It's `:ddd`, `:ddi`, `:vvi` or `:aai`. |
 | `racing_rate` | none | An atrium that keeps beating faster than this is racing. It must be above `max_rate`, or it's refused as `racing_rate_too_low`. |
 | `effort` | 0 | Exercise adds this many beats a minute to the base rate, up to the maximum rate. It must be from 0 to 100, or it's refused as `effort_out_of_range`. |
 
 ### Why two leads?
 
-A heartbeat starts in the upper chambers, the atria, and a moment later the lower ones, the ventricles, do the pumping. The pacer has a lead in each. Both always listen, and the mode says what the pacer does about what they hear.
+With a lead at the top of the heart and one at the bottom, the pacer can help either part, or keep the two in step. Both leads always listen, and the mode says what the pacer does about what they hear. The modes have the names that pacemaker makers use.
 
 | Mode | What a visitor sees |
 |-|-|
 | **AAI** | The pacer only starts beats at the top, and trusts the heart to pass them down. If the way is blocked, the ventricles get no help. |
 | **VVI** | The pacer only looks after the bottom. That keeps a blocked heart going, but its top and bottom beat out of step. |
 | **DDD** | The pacer looks after both, and keeps them in step. When the top speeds up, it has the bottom follow, but only so far: the maximum rate sets one limit, and the AV delay and the echo time set another. |
-| **DDI** | The pacer looks after both, but never hurries the bottom past the base rate plus any effort, however fast the top goes. |
+| **DDI** | The pacer looks after both, but never paces the bottom faster than the base rate plus any effort, however fast the top goes. |
 
 DDD can lose the top well below its maximum rate. After each beat at the top, it waits the AV delay and paces the bottom, and then for the echo time it takes any beat at the top for an echo. So it can only follow every beat while a beat lasts longer than those two together. By default that's 440 ms, or up to 136 beats a minute, however high the maximum rate is.
 
@@ -169,9 +206,9 @@ Nodes are updated one at a time, so more than about 100,000 of them can't keep u
 
 ## What's proved
 
-The proofs cover calls that return, and say nothing of one that panics.
+Stet's compiler proves the rules below for every input, and `stet prove` in this package's folder checks them. The proofs cover calls that return, and say nothing of one that panics.
 
-Of a Heart's cells, on a grid of any size (glowheart.stet, in the terms of src/terms.stet and src/state.stet):
+These rules are proved of a Heart's cells, on a grid of any size (glowheart.stet, in the terms of src/terms.stet and src/state.stet):
 - A resting cell can't fire until its countdown ends. No call on a Heart changes a running countdown, except that it loses 1 each millisecond. A cell that fires goes on to its full rest, which is the new cell's if it's redrawn before that begins.
 - A pulse never crosses a block or a gap. If nothing in a region is firing, and it has only blocks and gaps around it and no touch, node or lead inside, it stays quiet through an `advance` of any length.
 - In each millisecond, a cell fires exactly when it's drawn, open and ready, and something reaches it. That can be a touch, a node that's due, the pacer, or a drawn and open cell beside it that has just finished firing.
@@ -179,7 +216,7 @@ Of a Heart's cells, on a grid of any size (glowheart.stet, in the terms of src/t
 - `set_node` and `remove_node` add or drop the node on just their spot, and `touch` adds just its own touch. Apart from those, only `advance` changes the nodes or the touches that are waiting.
 - A call that fails has changed nothing.
 
-Of a pacer, from the time it's switched on, for anything that its leads may hear and however often its mode and other settings change (proved.stet and src/pacer.stet). A lost pulse counts as a beat here, so these rules don't promise that a chamber moves:
+These are proved of a pacer, from the time it's switched on, for anything that its leads may hear and however often its mode and other settings change (proved.stet, src/play.stet and src/pacer.stet). A lost pulse counts as a beat here, so these rules don't promise that a chamber moves:
 - No pulse comes before it's due or after, by the rules above and the settings in force. Each is sent in just that millisecond, unless a beat calls it off.
 - No pulse follows a sensed or paced beat on the same lead faster than the maximum rate, whatever the effort.
 - The atrium is never paced sooner than one working beat after its last beat that wasn't an echo.
@@ -195,14 +232,16 @@ Of a pacer, from the time it's switched on, for anything that its leads may hear
 - Sending the same settings again leaves the pacer just as it was, and so do settings that it refuses.
 - `atrium_wait` and `ventricle_wait` say when each pulse comes if nothing more is heard, and keep to the limits above. Each is `none` just when the mode never paces its lead.
 
-Of the pacer in a Heart (glowheart.stet):
+These are proved of the pacer in a Heart (glowheart.stet):
 - In each millisecond, it takes one step. It hears a lead's cell just when that fires, unless its own pulse fired it, and it sends pulses to those two cells alone.
 - In each millisecond, the marks say just what it sensed and sent, and whether a race began or ended. A pulse is marked `AP?` or `VP?` exactly when its cell couldn't fire.
 - `start_pacer` accepts all valid leads and settings, and on a running pacer's own leads it only changes the settings. Otherwise it puts a new pacer in place of any other. Only that call, `stop_pacer` and `advance` change the pacer.
 
-Of the clock: `advance(ms)` moves it on by `ms`, and returns a level for each of them.
+It's also proved that `advance(ms)` moves the clock on by `ms`, and returns a level for each of them.
 
 ## What's only tested
+
+A test tries some inputs, and not all of them. `stet test --scripts` in this package's folder runs the tests.
 
 - The rules above that begin "in each millisecond" are proved of one tick of the clock. That `advance` runs those ticks and does nothing else is tested, against a plain model of a whole Heart. The pacer's rules, the maximum rate among them, rely on that when it's in a Heart.
 - That the show is the same however its time is cut into calls is tested, and so is that `pacer()` returns the running pacer.
@@ -212,6 +251,7 @@ Of the clock: `advance(ms)` moves it on by `ms`, and returns a level for each of
 - With no sinus node, the sample heart is tested at generated base rates: it's paced at that rate whatever the AV delay, and on the other default settings it recovers from a touch on either lead. That recovery is also tested at generated efforts, on the default base rate.
 - Which reason a refusal gives has example tests.
 - That the tour's scenes match their captions, and that its bars and labels fit the screen, is tested.
+- test/readme.sh runs this page's two programs, by the commands given, and compares what they print.
 - test/wall.stet checks that a million calls, or a plot of two million marks, take seconds and not minutes.
 
 Indexes and sums that aren't proved are checked at run time. It's a panic to pass a rate outside 1 to 60,000 or a cell's time outside its range, to read a frame off its grid, or to extend a strip with one that doesn't come right after it.
