@@ -145,13 +145,20 @@ DDD can lose the top well below its maximum rate. After each beat at the top, it
 
 Beyond that, if the way down is blocked, a visitor sees the bottom suddenly slow to half speed while the top hurries on, and every other beat at the top is marked `AE`. With a maximum rate of 180, the bottom keeps up with a top at 136, but at 137 it beats only 69 times a minute. A much faster top has only every third beat followed, or fewer. A shorter AV delay or echo time raises this limit.
 
-Following the top has another catch: if the atrium races, DDD chases it. Give the pacer a racing rate, and it notices after four quick beats, and eases the ventricles down to the base rate plus any effort. Once the atrium has calmed, or has been silent for a few seconds, the race is over and DDD follows again.
+Following the top has another catch: if the atrium races, DDD chases it. Give the pacer a racing rate, and it notices after four quick beats, and eases its pulses to the ventricle down to the base rate plus any effort. Once the atrium has calmed, or has been silent for a few seconds, the race is over and DDD follows again.
+
+**A race eases only the pacer's own pulses.** The pacer can't stop a beat, so the ventricles only slow down if the way to them is blocked. With the AV node open, the sinus node at 200 and a racing rate of 180, a race is on and the ventricles still beat 200 times a minute.
+
+**A short echo time lets one touch start an endless loop.** A wave that starts in a ventricle runs backward through an open AV node. If it reaches the atrium after the echo time, DDD takes it for a new beat and paces the ventricle, which sends another wave backward. In the healthy sample heart, the wave from a touch on the ventricle's lead takes 151 ms to reach the atrium's. With an echo time of 150, such a touch 1400 ms after the start leaves the heart paced 120 times a minute for good, and with 151 it recovers. The pacer doesn't refuse a short echo time, so take care if visitors get that knob.
 
 ### Why pedal?
 
 When you climb the stairs, your heart speeds up. A heart that relies on a pacer can't, unless the pacer notices that you're working. Here the bicycle tells it, as an *effort*: the harder you pedal, the more beats a minute it adds. A pacer that rests at 60 goes at 100 with an effort of 40, and is back at 60 when you stop.
 
-Pedaling only speeds up the pacer. A heart that's already beating faster by itself is left alone. And however hard you pedal, the pacer never goes above its maximum rate.
+Pedaling only speeds up the pacer, and however hard you pedal, the pacer never goes above its maximum rate. The healthy sample heart beats 72 times a minute, so on the default settings an effort of 10 leaves it alone. But a fast atrium can give two surprises. Both examples have the AV node blocked.
+
+- **The base rate plus the effort isn't a floor for the ventricle.** In DDD the ventricle's pulse waits for the atrium, and a beat that's taken for an echo isn't followed. With an effort of 60, the ventricle is paced 120 times a minute while the sinus node is at 72, but only 87 times when it's at 130.
+- **In DDI, an atrium that's already faster may still be paced.** DDI holds the ventricle back, so some of the atrium's beats fall in the echo time, and the pacer may then supply a beat that it takes to be missing. With the sinus node at 100, the atrium gets no pulses with no effort, but 35 a minute with an effort of 10.
 
 The pedals send their effort as any knob does, with `start_pacer(leads, Settings { ..settings, effort })`. Every effort from 0 to 100 is accepted at any time, and a pacer's `settings` keep the base rate and the effort apart, each as it was set.
 
@@ -249,6 +256,7 @@ A test tries some inputs, and not all of them. `stet test --scripts` in this pac
 - The proofs about cells leave out which chamber a cell belongs to, and the rate at which a node fires. When a node is due, the marks for what the caller does, the lamps' brightness and each chamber's count of busy cells are compared with plain models.
 - Where a plot puts its labels, and which it leaves out, is tested on generated marks. Chamber movements, the strip's line, scrolling, the rest of the plot, reading a drawing and the sample heart have example tests.
 - With no sinus node, the sample heart is tested at generated base rates: it's paced at that rate whatever the AV delay, and on the other default settings it recovers from a touch on either lead. That recovery is also tested at generated efforts, on the default base rate.
+- The figures above for the sample heart have example tests. They include the endless loop, DDD's limit, a race with the AV node open, and pedaling with a fast atrium.
 - Which reason a refusal gives has example tests.
 - That the tour's scenes match their captions, and that its bars and labels fit the screen, is tested.
 - test/readme.sh runs this page's two programs, by the commands given, and compares what they print.

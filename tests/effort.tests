@@ -33,6 +33,12 @@ test "a healthy heart takes no notice of effort, and is only paced once it falls
   expect story(edit heart, 3500) == "set 2001, AP 2430, VS 2580, AP 3180, VS 3330"
 }
 
+test "on the default settings, a small effort leaves a healthy heart alone" {
+  var heart = sample.heart()
+  heart.start_pacer(sample.leads, Settings { effort: 10 })
+  expect labels(heart.advance(70_000)) == ["AS", "VS", "on"]
+}
+
 test "DDI holds the ventricle back for the working beat" {
   var heart = blocked_heart(Settings { mode: :ddi, effort: 15 })
   heart.set_node(sample.sinus_node, 100)
